@@ -1,0 +1,15 @@
+# Notes
+
+## Open questions
+- **Which way are bits numbered?** SPEC.md doesn't say. Bit 0 is the most significant bit of the frame's first byte, and a field's most significant bit comes first, as in most telemetry standards. A transmitter that sends the lowest bit first would need an option in the layout.
+- **Does "64 bits" mean signed?** It's taken to mean -2^63 to 2^63 - 1, for raw values too. So an unsigned field has at most 63 bits, and a signed one 64.
+- **Which are the "intermediate steps"?** They're taken to be each product and each sum of Horner's rule, `(c2 * raw + c1) * raw + c0`. So the numerator has to fit before it's divided, even if the quotient would.
+- **May fields overlap?** They may, so that a layout can give a status word and its flags, or one count in two units. So a mistyped offset is only caught if the field leaves the frame.
+
+## Rules that must always hold
+1. Once a layout is accepted, no frame can make its calibration overflow 64 bits, at any step.
+2. A layout that can't be used safely is rejected when it's loaded, and the error names the field. A safe one isn't turned away.
+3. A calibrated value is the exact value of the polynomial, rounded to the nearest whole number, with halves going away from zero.
+4. A field's raw value comes from its own bits, and never from outside the frame.
+5. Packing an unpacked raw value gives the original bits, and disturbs no others.
+6. Unpacking and calibrating a frame never allocates or frees memory.
