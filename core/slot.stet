@@ -1,0 +1,94 @@
+// Reads the bits of one field in a frame.
+//
+// Bit 0 is the most significant bit of the frame's first byte. A field's most significant bit comes
+// first, and a signed field is in two's complement.
+
+import cursor/bits { bit_at, word_matches }
+
+must not panic
+
+pub type Width = Int where 1 <= it <= 64
+type Skip = Int where 0 <= it < 64
+
+// Where a field's bits are, and how they make a number. The field begins `skip` bits into the
+// eight bytes at `window`, which are read with a single load.
+pub type Slot { window: Size, skip: Skip, pub readonly width: Width, pub readonly is_signed: Bool }
+  where is_signed or width < 64
+
+pub fn Slot.new(offset: Int, width: Width, is_signed: Bool, frame_size: Size) -> Slot {
+  require 0 <= offset <= 8 * frame_size - width, is_signed or width < 64
+  claim result.offset() == offset and result.width == width and result.is_signed == is_signed
+
+  // A load that would cross the frame's end is slower, so the last fields share its last 8 bytes.
+  window = min(offset / 8, max(frame_size - 8, 0))
+  Slot { window, skip: offset - 8 * window, width, is_signed }
+}
+
+pub fn Slot.offset(self) -> Int { 8 * @window + @skip }
+
+pub fn Slot.min_raw(self) -> Int {
+  claim result == if @is_signed { -(1 << (@width - 1)) } else { 0 }
+
+  if @is_signed { Int.min_value() >> (64 - @width) } else { 0 }
+}
+
+pub fn Slot.max_raw(self) -> Int {
+  claim result == (1 << (if @is_signed { @width - 1 } else { @width })) - 1
+
+  Int.max_value() >> (if @is_signed { 64 - @width } else { 63 - @width })
+}
+
+// Whether `raw` is a number that `width` bits can stand for.
+pub spec fn is_in_range(raw: Int, width: Width, is_signed: Bool) -> Bool {
+  if is_signed { -(1 << (width - 1)) <= raw < 1 << (width - 1) } else { 0 <= raw < 1 << width }
+}
+
+// Whether the `width` bits at `offset` are the lowest bits of `raw`. Only one number that's in
+// range has those bits.
+pub spec fn has_bits(frame: [u8], offset: Int, width: Int, raw: Int) -> Bool {
+  every i in 0..width {
+    bit_at(frame, offset + i) == Int(has_bit(u64.wrap(raw), width - 1 - i))
+  }
+}
+
+pub inline fn Slot.read(self, frame: [u8]) -> Int {
+  claim is_in_range(result, @width, @is_signed)
+  claim has_bits(frame, @offset(), @width, result)
+
+  top_bits(@load(frame), @width, @is_signed)
+}
+
+// Returns a word that begins with the field's bits.
+inline fn Slot.load(self, frame: [u8]) -> u64 {
+  claim word_matches(result, frame, @offset(), @width)
+
+  first = bits.peek_at(frame, 8 * @window)
+  proof bits.shift_matches(first, frame, 8 * @window, 64, @skip)
+  if @skip + @width <= 64 { return first <<% @skip }
+
+  // A field of more than 57 bits can reach into a ninth byte.
+  join(first, bits.peek_at(frame, 8 * @window + 64), @skip)
+}
+
+// Returns the 64 bits that begin `skip` bits into two words.
+inline fn join(first: u64, second: u64, skip: Skip) -> u64 {
+  require skip > 0
+  claim every i in 0..64 {
+    has_bit(result, 63 - i)
+      == if skip + i < 64 { has_bit(first, 63 - skip - i) } else { has_bit(second, 127 - skip - i) }
+  }
+
+  (first <<% skip) | (second >> (64 - skip))
+}
+
+inline fn top_bits(word: u64, width: Width, is_signed: Bool) -> Int {
+  require is_signed or width < 64
+  claim is_in_range(result, width, is_signed)
+  claim every i in 0..64 {
+    if i < width {
+      has_bit(u64.wrap(result), width - 1 - i) == has_bit(word, 63 - i)
+    }
+  }
+
+  if is_signed { Int.wrap(word) >> (64 - width) } else { Int(word >> (64 - width)) }
+}

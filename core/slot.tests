@@ -1,0 +1,53 @@
+import random
+import ../tests/plain
+
+test "fields, worked by hand" {
+  frame: [u8; 3] = [0b1010_1111, 0b0000_0001, 0b1000_0000]
+  expect Slot(0, 1, false, 3).read(frame) == 1
+  expect Slot(0, 1, true, 3).read(frame) == -1
+  expect Slot(0, 4, false, 3).read(frame) == 10
+  expect Slot(0, 4, true, 3).read(frame) == -6
+  expect Slot(4, 12, false, 3).read(frame) == 0xf01
+  expect Slot(15, 9, true, 3).read(frame) == -128
+}
+
+test "the ranges of the narrowest and widest fields" {
+  range = [(1, false), (1, true), (12, false), (12, true), (63, false), (64, true)]
+    .map(((width, is_signed)) => Slot(0, width, is_signed, 8))
+    .map(slot => (slot.min_raw(), slot.max_raw()))
+
+  expect range == [
+    (0, 1),
+    (-1, 0),
+    (0, 4095),
+    (-2048, 2047),
+    (0, Int.max_value()),
+    (Int.min_value(), Int.max_value()),
+  ]
+}
+
+// Calls visit with every field that fits in a frame of this size.
+fn every_slot(frame_size: Size, visit: fn(Int, Slot)) {
+  for width in 1..=64 {
+    for offset in 0..=8 * frame_size - width {
+      visit(offset, Slot(offset, width, true, frame_size))
+      if width < 64 { visit(offset, Slot(offset, width, false, frame_size)) }
+    }
+  }
+}
+
+fn noise(size: Size, seed: Int) -> List<u8> {
+  var rng = random.new(seed)
+  List.filled_by(size, _ => u8(rng.below(256)))
+}
+
+test "every offset and width reads what the plain version does" {
+  for size in [1, 2, 3, 4, 5, 6, 7, 8, 9, 10, 17] {
+    frame = noise(size, size)
+    for sample in [frame, frame.map(byte => ~byte)] {
+      every_slot(size, (offset, slot) => {
+        expect slot.read(sample) == plain.read(sample, offset, slot.width, slot.is_signed)
+      })
+    }
+  }
+}

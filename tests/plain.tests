@@ -1,0 +1,10 @@
+// Slow and obvious versions of what the package does, which share no code with it.
+
+pub fn bit(frame: [u8], position: Int) -> Int { Int(frame[position / 8] >> (7 - position % 8)) % 2 }
+
+pub fn read(frame: [u8], offset: Int, width: Int, is_signed: Bool) -> Int {
+  // In two's complement, the first bit has a negative weight.
+  var raw = if is_signed { -bit(frame, offset) } else { bit(frame, offset) }
+  for position in offset + 1..offset + width { raw = 2 * raw + bit(frame, position) }
+  raw
+}
