@@ -1,4 +1,4 @@
-// Reads the bits of one field in a frame.
+// Reads and writes the bits of one field in a frame.
 //
 // Bit 0 is the most significant bit of the frame's first byte. A field's most significant bit comes
 // first, and a signed field is in two's complement.
@@ -51,11 +51,52 @@ pub spec fn has_bits(frame: [u8], offset: Int, width: Int, raw: Int) -> Bool {
   }
 }
 
+// Whether two frames are the same, apart from the `width` bits at `offset`.
+pub spec fn differs_only_in(before: [u8], after: [u8], offset: Int, width: Int) -> Bool {
+  after.size == before.size and every position in 0..8 * before.size {
+    offset <= position < offset + width or bit_at(after, position) == bit_at(before, position)
+  }
+}
+
 pub inline fn Slot.read(self, frame: [u8]) -> Int {
   claim is_in_range(result, @width, @is_signed)
   claim has_bits(frame, @offset(), @width, result)
 
   top_bits(@load(frame), @width, @is_signed)
+}
+
+// Only simulators and tests pack frames, so this goes one bit at a time.
+pub fn Slot.write(self, raw: Int, edit frame: [u8]) {
+  require @offset() + @width <= 8 * frame.size
+  claim has_bits(frame, @offset(), @width, raw)
+  claim differs_only_in(old frame, frame, @offset(), @width)
+
+  for i in 0..@width {
+    invariant differs_only_in(old frame, frame, @offset(), i)
+    invariant every k in 0..i {
+      bit_at(frame, @offset() + k) == Int(has_bit(u64.wrap(raw), @width - 1 - k))
+    }
+
+    set_bit(edit frame, @offset() + i, (u64.wrap(raw) >> (@width - 1 - i)) & 1 == 1)
+  }
+}
+
+fn set_bit(edit frame: [u8], position: Int, is_set: Bool) {
+  require 0 <= position < 8 * frame.size
+  claim bit_at(frame, position) == Int(is_set)
+  claim differs_only_in(old frame, frame, position, 1)
+
+  frame[position / 8] = with_bit(frame[position / 8], 7 - position % 8, is_set)
+}
+
+fn with_bit(byte: u8, place: Int, is_set: Bool) -> u8 {
+  require 0 <= place < 8
+  claim every k in 0..8 {
+    Int(result >> k) % 2 == if k == place { Int(is_set) } else { Int(byte >> k) % 2 }
+  }
+
+  mask = u8(1) << place
+  if is_set { byte | mask } else { byte & ~mask }
 }
 
 // Returns a word that begins with the field's bits.

@@ -51,3 +51,24 @@ test "every offset and width reads what the plain version does" {
     }
   }
 }
+
+test "writing, worked by hand" {
+  var frame: [u8; 3] = [0xff, 0x00, 0xff]
+  Slot(4, 16, false, 3).write(0x1234, edit frame)
+  expect frame == [0xf1, 0x23, 0x4f]
+  Slot(0, 4, true, 3).write(-6, edit frame)
+  expect frame == [0xa1, 0x23, 0x4f]
+}
+
+test "writing what was read restores the field's bits, and no others" {
+  original = noise(10, 1)
+  every_slot(original.size, (offset, slot) => {
+    // Every bit starts out wrong.
+    var frame = original.map(byte => ~byte)
+    slot.write(slot.read(original), edit frame)
+    for position in 0..8 * frame.size {
+      is_restored = plain.bit(frame, position) == plain.bit(original, position)
+      expect is_restored == (offset <= position < offset + slot.width)
+    }
+  })
+}
