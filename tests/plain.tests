@@ -8,3 +8,13 @@ pub fn read(frame: [u8], offset: Int, width: Int, is_signed: Bool) -> Int {
   for position in offset + 1..offset + width { raw = 2 * raw + bit(frame, position) }
   raw
 }
+
+// Returns the polynomial's value by Horner's rule, or none if a step overflows.
+pub fn evaluate(coefficients: [Int], x: Int) -> Int? {
+  var value = 0
+  for coefficient in reverse coefficients {
+    value = try (try value.checked_mul(x)).checked_add(coefficient)
+  }
+
+  value
+}
