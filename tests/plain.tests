@@ -18,3 +18,8 @@ pub fn evaluate(coefficients: [Int], x: Int) -> Int? {
 
   value
 }
+
+pub fn round(numerator: Int, denominator: Int) -> Int {
+  magnitude = (2 * i128(numerator).abs() + denominator) / (2 * i128(denominator))
+  Int(if numerator < 0 { -magnitude } else { magnitude })
+}

@@ -1,0 +1,70 @@
+// Converts raw counts to engineering units.
+
+import ./polynomial { horner, is_safe_at, step_fits }
+
+must not panic
+
+// A polynomial over a power of two, which overflows for no raw value from `low` to `high`.
+pub type Calibration {
+  pub readonly coefficients: List<Int>,
+  pub readonly low: Int,
+  pub readonly high: Int,
+  shift: Shift,
+}
+  claim every raw in @low..=@high { is_safe_at(@coefficients, raw) }
+
+type Shift = Int where 0 <= it <= 62
+
+pub data Overflow { raw: Int }
+
+pub fn Calibration.new(coefficients: [Int], denominator: Int, low: Int, high: Int) -> Calibration
+    fails Overflow {
+  require denominator.is_power_of_two(), low <= high
+  claim succeeds == every raw in low..=high { is_safe_at(coefficients, raw) }
+  claim if succeeds {
+    result.coefficients == coefficients
+      and result.denominator() == denominator
+      and result.low == low
+      and result.high == high
+  }
+
+  if polynomial.first_overflow(coefficients, low, high) is some(raw) { fail Overflow { raw } }
+  Calibration { coefficients, low, high, shift: denominator.trailing_zeros() }
+}
+
+pub fn Calibration.denominator(self) -> Int { 1 << @shift }
+
+// Whether `value` is the whole number that's nearest to the fraction. Of two that are equally near,
+// it has to be the one that's further from zero.
+pub spec fn is_rounded(value: Int, numerator: Int, denominator: Int) -> Bool {
+  twice_error = 2 * (value * denominator - numerator)
+  if numerator >= 0 {
+    -denominator < twice_error <= denominator
+  } else {
+    -denominator <= twice_error < denominator
+  }
+}
+
+pub inline fn Calibration.apply(self, raw: Int) -> Int {
+  proved require @low <= raw <= @high
+  claim is_rounded(result, horner(@coefficients, raw, 0), @denominator())
+
+  var numerator = 0
+  for index in reverse 0..@coefficients.size {
+    invariant numerator == horner(@coefficients, raw, index)
+
+    prove step_fits(@coefficients, raw, index)
+    numerator = numerator * raw + @coefficients[index]
+  }
+
+  divide_rounding(numerator, @shift)
+}
+
+// Adding a half before the shift could overflow, so this rounds down and then looks at what's left.
+inline fn divide_rounding(numerator: Int, shift: Shift) -> Int {
+  claim is_rounded(result, numerator, 1 << shift)
+
+  denominator = 1 << shift
+  remainder = numerator & (denominator - 1)
+  (numerator >> shift) + Int(2 * remainder + Int(numerator >= 0) > denominator)
+}
