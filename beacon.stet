@@ -5,9 +5,9 @@
 
 pub module
 
-import ./core/calibration { Calibration }
-import ./core/polynomial { is_safe_at }
-import ./core/slot { Slot, Width, is_in_range }
+import ./core/calibration { Calibration, is_rounded }
+import ./core/polynomial { horner, is_safe_at }
+import ./core/slot { Slot, Width, has_bits, is_in_range }
 
 must not panic
 
@@ -56,6 +56,19 @@ pub type Layout {
 } where decoders.size == fields.size
   claim every index, field in @fields { @decoders[index].is_for(field, @frame_size) }
 
+// One frame's fields, in the layout's order: their raw counts, and their calibrated values.
+pub type Record { pub readonly raw: List<Int>, pub readonly values: List<Int> }
+  where raw.size == values.size
+
+// The sizes are in bytes.
+pub data WrongFrameSize { expected: Size, actual: Size }
+
+WrongFrameSize is Shown {
+  fn text(self) -> Text {
+    "the frame has {@actual.with_noun("byte")}, but should have {@expected}"
+  }
+}
+
 // A field in the form that's quickest to unpack.
 data Decoder { slot: Slot, calibration: Calibration }
 
@@ -96,6 +109,66 @@ pub fn Layout.new(frame_size: Size, fields: [Field]) -> Layout fails FieldError 
 // Returns a field's position in `fields`. Look it up once, before the receiving loop.
 pub fn Layout.index_of(self, name: Str) -> Int? { @fields.find_where(field => field.name == name) }
 
+// Allocates a record for `unpack` to fill, as often as you like. It starts out as zeros.
+pub fn Layout.new_record(self) -> Record {
+  claim result.raw.size == @fields.size
+
+  Record { raw: List.filled(@fields.size, 0), values: List.filled(@fields.size, 0) }
+}
+
+// Fills a record from this layout's `new_record` with the frame's raw counts and calibrated values.
+pub fn Layout.unpack(self, frame: [u8], edit record: Record) fails WrongFrameSize {
+  require record.raw.size == @fields.size
+  claim never allocates
+  claim never frees
+  claim never panics
+  claim terminates
+  claim succeeds == (frame.size == @frame_size)
+  claim record.raw.size == @fields.size
+  claim if fails { identical(record, old record) }
+  claim if succeeds {
+    every index, field in @fields {
+      field.has_raw(frame, record.raw[index])
+        and field.has_value(record.raw[index], record.values[index])
+    }
+  }
+
+  @check_size(frame)
+  for index, decoder in @decoders {
+    invariant record.raw.size == @fields.size
+    invariant every done in 0..index {
+      @fields[done].has_raw(frame, record.raw[done])
+        and @fields[done].has_value(record.raw[done], record.values[done])
+    }
+
+    raw = decoder.slot.read(frame)
+    record.raw[index] = raw
+    record.values[index] = decoder.calibration.apply(raw)
+  }
+}
+
+// A frame that's too long is refused too, since it's likely to have been sent with another layout.
+inline fn Layout.check_size(self, frame: [u8]) fails WrongFrameSize {
+  if frame.size != @frame_size {
+    fail WrongFrameSize { expected: @frame_size, actual: frame.size }
+  }
+}
+
+// Whether the field's width and signedness allow this raw value.
+pub spec fn Field.permits(self, raw: Int) -> Bool {
+  1 <= @width <= 64 and is_in_range(raw, @width, @is_signed)
+}
+
+// Whether `raw` is the number that the field's bits stand for in this frame.
+pub spec fn Field.has_raw(self, frame: [u8], raw: Int) -> Bool {
+  @permits(raw) and has_bits(frame, @offset, @width, raw)
+}
+
+// Whether `value` is the polynomial's exact value at `raw`, rounded half away from zero.
+pub spec fn Field.has_value(self, raw: Int, value: Int) -> Bool {
+  is_rounded(value, horner(@coefficients, raw, 0), @denominator)
+}
+
 spec fn is_acceptable(fields: [Field], index: Int, frame_size: Size) -> Bool {
   0 <= index < fields.size
     and fields[index].is_safe(frame_size)
@@ -109,7 +182,7 @@ spec fn Field.is_safe(self, frame_size: Size) -> Bool {
     and @coefficients.size > 0
     and @denominator.is_power_of_two()
     and every raw: Int {
-      if is_in_range(raw, @width, @is_signed) { is_safe_at(@coefficients, raw) }
+      if @permits(raw) { is_safe_at(@coefficients, raw) }
     }
 }
 

@@ -1,3 +1,6 @@
+import random
+import ./tests/plain
+
 const level = Field { name: "level", offset: 0, width: 8 }
 
 // Returns what's wrong with a layout that has just this field.
@@ -62,4 +65,88 @@ test "the error names the first field that fails" {
   }
 
   expect "{error}" == "field depth: calibrating the raw value 128 would overflow 64 bits"
+}
+
+fn buoy() -> Layout {
+  Layout(4, [
+    Field { name: "battery", offset: 0, width: 12, coefficients: [0, 6600], denominator: 4096 },
+    Field {
+      name: "water",
+      offset: 12,
+      width: 11,
+      is_signed: true,
+      coefficients: [0, 25],
+      denominator: 8,
+    },
+    Field { name: "wave", offset: 23, width: 8, coefficients: [4, 2, 1], denominator: 4 },
+  ])
+}
+
+test "a frame, worked by hand" {
+  layout = buoy()
+  var record = layout.new_record()
+  layout.unpack([0b1000_0000, 0b0000_1111, 0b1111_1000, 0b0001_0101], edit record)
+  expect record.raw == [2048, -4, 10]
+  expect record.values == [3300, -13, 31]
+
+  // Nothing is left over from the frame before.
+  layout.unpack([0, 0, 0, 0], edit record)
+  expect record.raw == [0, 0, 0] and record.values == [0, 0, 1]
+}
+
+test "a frame of the wrong size is refused, and the record is kept" {
+  layout = buoy()
+  var record = layout.new_record()
+  layout.unpack([0x80, 0, 0, 0], edit record)
+  frame = List.filled(each(0, 3, 5), u8(0xff))
+  expect layout.unpack(frame, edit record) fails WrongFrameSize { expected: 4, .. }
+  expect record.raw == [2048, 0, 0] and record.values == [3300, 0, 1]
+}
+
+test "fields may overlap, and come in any order" {
+  layout = Layout(1, [Field { name: "last_flag", offset: 7, width: 1 }, level])
+  var record = layout.new_record()
+  layout.unpack([0x81], edit record)
+  expect record.values == [1, 0x81]
+}
+
+// The field is inside the frame, but may overflow.
+fn random_field(edit rng: random.Rng, name: Str, frame_size: Size) -> Field {
+  width = 1 + rng.below(min(8 * frame_size, 64))
+  Field {
+    name,
+    offset: rng.below(8 * frame_size - width + 1),
+    width,
+    is_signed: width == 64 or rng.below(2) == 0,
+    coefficients: List.filled_by(1 + rng.below(5), power => {
+      (rng.below(1 << 62) - (1 << 61)) >> min(power * width + rng.below(8), 61)
+    }),
+    denominator: 1 << rng.below(63),
+  }
+}
+
+test "random layouts unpack as the plain version does" {
+  var rng = random.new(1), accepted = 0
+  for _ in 0..200 {
+    size = 1 + rng.below(24)
+    fields = List
+      .filled_by(8, i => random_field(edit rng, "f{i}", size))
+      .filter(field => problem_with(field, size) is none)
+
+    accepted += fields.size
+    layout = Layout(size, fields)
+    var record = layout.new_record()
+    noise = List.filled_by(size, _ => u8(rng.below(256)))
+    for frame in [noise, noise.map(byte => ~byte), List.filled(size, u8(0xff))] {
+      layout.unpack(frame, edit record)
+      for index, field in fields {
+        raw = plain.read(frame, field.offset, field.width, field.is_signed)
+        numerator = plain.evaluate(field.coefficients, raw) else panic("{field} overflows")
+        expect record.raw[index] == raw
+        expect record.values[index] == plain.round(numerator, field.denominator)
+      }
+    }
+  }
+
+  expect accepted > 500
 }
