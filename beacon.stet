@@ -7,7 +7,7 @@ pub module
 
 import ./core/calibration { Calibration, is_rounded }
 import ./core/polynomial { horner, is_safe_at }
-import ./core/slot { Slot, Width, has_bits, is_in_range }
+import ./core/slot { Slot, Width, differs_only_in, has_bits, is_in_range }
 
 must not panic
 
@@ -67,6 +67,12 @@ WrongFrameSize is Shown {
   fn text(self) -> Text {
     "the frame has {@actual.with_noun("byte")}, but should have {@expected}"
   }
+}
+
+pub data RawOutOfRange { name: Text, raw: Int }
+
+RawOutOfRange is Shown {
+  fn text(self) -> Text { "field {@name}: it can't hold the raw value {@raw}" }
 }
 
 // A field in the form that's quickest to unpack.
@@ -145,6 +151,27 @@ pub fn Layout.unpack(self, frame: [u8], edit record: Record) fails WrongFrameSiz
     record.raw[index] = raw
     record.values[index] = decoder.calibration.apply(raw)
   }
+}
+
+// Writes a raw count into the bits of the field at `index`, and leaves the frame's other bits
+// alone.
+pub fn Layout.pack(self, index: Int, raw: Int, edit frame: [u8])
+    fails WrongFrameSize | RawOutOfRange {
+  require 0 <= index < @fields.size
+  spec field = @fields[index]
+  claim succeeds == (frame.size == @frame_size and field.permits(raw))
+  claim if fails { frame == old frame }
+  claim if succeeds {
+    field.has_raw(frame, raw) and differs_only_in(old frame, frame, field.offset, field.width)
+  }
+
+  @check_size(frame)
+  slot = @decoders[index].slot
+  if not (slot.min_raw() <= raw <= slot.max_raw()) {
+    fail RawOutOfRange { name: @fields[index].name, raw }
+  }
+
+  slot.write(raw, edit frame)
 }
 
 // A frame that's too long is refused too, since it's likely to have been sent with another layout.

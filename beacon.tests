@@ -150,3 +150,30 @@ test "random layouts unpack as the plain version does" {
 
   expect accepted > 500
 }
+
+test "packing a record gives back its frame, apart from the bit that no field has" (
+  frame: [u8; 4],
+) {
+  layout = buoy()
+  var record = layout.new_record(), packed = [u8(0); 4]
+  layout.unpack(frame, edit record)
+  for index, raw in record.raw { layout.pack(index, raw, edit packed) }
+  expect packed == [frame[0], frame[1], frame[2], frame[3] & 0xfe]
+}
+
+test "packing refuses a raw value that doesn't fit, and changes nothing" {
+  (index, last, beyond) = each((0, 0, -1), (0, 4095, 4096), (1, -1024, -1025), (1, 1023, 1024))
+  layout = buoy()
+  var frame = [u8(0x55); 4], record = layout.new_record()
+  expect layout.pack(index, beyond, edit frame) fails RawOutOfRange { .. }
+  expect frame == [0x55; 4]
+
+  layout.pack(index, last, edit frame)
+  layout.unpack(frame, edit record)
+  expect record.raw[index] == last
+}
+
+test "packing refuses a frame of the wrong size" {
+  var frame = List.filled(each(3, 5), u8(0))
+  expect buoy().pack(0, 1, edit frame) fails WrongFrameSize { expected: 4, .. }
+}

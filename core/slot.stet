@@ -133,3 +133,23 @@ inline fn top_bits(word: u64, width: Width, is_signed: Bool) -> Int {
 
   if is_signed { Int.wrap(word) >> (64 - width) } else { Int(word >> (64 - width)) }
 }
+
+// Only one number in a field's range has the field's bits.
+pub proof fn bits_decide_raw(a: Int, b: Int, width: Width, is_signed: Bool) {
+  require is_signed or width < 64
+  require is_in_range(a, width, is_signed), is_in_range(b, width, is_signed)
+  require every k in 0..64 {
+    k >= width or has_bit(u64.wrap(a), k) == has_bit(u64.wrap(b), k)
+  }
+
+  claim a == b
+
+  low_bits_agree(u64.wrap(a), u64.wrap(b), width)
+  prove a == top_bits(u64.wrap(a) <<% (64 - width), width, is_signed)
+  prove b == top_bits(u64.wrap(b) <<% (64 - width), width, is_signed)
+}
+
+proof fn low_bits_agree(a: u64, b: u64, count: Width) {
+  require every k in 0..64 { k >= count or has_bit(a, k) == has_bit(b, k) }
+  claim a <<% (64 - count) == b <<% (64 - count) by bits
+}
