@@ -6,6 +6,7 @@
 pub module
 
 import ./core/calibration { Calibration, is_rounded }
+import ./core/layout_text
 import ./core/polynomial { horner, is_safe_at }
 import ./core/slot { Slot, Width, differs_only_in, has_bits, is_in_range }
 
@@ -45,6 +46,16 @@ FieldError is Shown {
     }
 
     "field {@name}: {reason}"
+  }
+}
+
+// A line of a layout's text that can't be read. If the line is a field's, `name` is that field's.
+pub data SyntaxError { line_number: Int, name: Text?, reason: Text }
+
+SyntaxError is Shown {
+  fn text(self) -> Text {
+    field = if @name is some(name) { "field {name}: " } else { "" }
+    "line {@line_number}: {field}{@reason}"
   }
 }
 
@@ -110,6 +121,17 @@ pub fn Layout.new(frame_size: Size, fields: [Field]) -> Layout fails FieldError 
   }
 
   Layout { frame_size, fields, decoders }
+}
+
+// Reads a layout from text such as this, and checks it as `new` does.
+//
+//     frame 3 bytes
+//     # name      offset  width  sign      c0 c1 … / denominator
+//     battery_mv  0       12     unsigned  0 6600 / 4096
+//     water_cc    12      12     signed    0 25 / 8
+pub fn Layout.parse(text: Str) -> Layout fails SyntaxError | FieldError {
+  draft = layout_text.parse(text)
+  Layout(draft.frame_size, draft.fields)
 }
 
 // Returns a field's position in `fields`. Look it up once, before the receiving loop.

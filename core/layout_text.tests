@@ -1,0 +1,87 @@
+import ../beacon { FieldError, Layout }
+
+// Returns the message that an operator would see.
+fn error_in(text: Str) -> Text {
+  _ = Layout.parse(text) catch e { return "{e}" }
+  "no error"
+}
+
+test "a layout with comments, blank lines and uneven spacing" {
+  layout = Layout.parse("""
+    # A buoy
+    frame 4 bytes  # without the checksum
+
+    battery_mv  0  12 unsigned  0 6600 / 4096
+      wind_m/s\t12\t8\tsigned\t-1 +2 3/8  # gusts
+    frame 20 4 unsigned 0 1
+    """)
+
+  expect layout.frame_size == 4
+  expect layout.fields == [
+    Field { name: "battery_mv", offset: 0, width: 12, coefficients: [0, 6600], denominator: 4096 },
+    Field {
+      name: "wind_m/s",
+      offset: 12,
+      width: 8,
+      is_signed: true,
+      coefficients: [-1, 2, 3],
+      denominator: 8,
+    },
+    Field { name: "frame", offset: 20, width: 4 },
+  ]
+}
+
+test "a file that was saved on Windows" {
+  layout = Layout.parse("\u{feff}frame 1 byte\r\na 0 8 unsigned 0 1 / 1\r\n")
+  expect layout.fields == [Field { name: "a", offset: 0, width: 8 }]
+}
+
+test "the frame's size has to come first" {
+  text = each("", "frame 12", "frame 96 bits", "frame -1 bytes", "a 0 8 signed 0 1\nframe 1 byte")
+  expect error_in(text) == "line 1: a layout must begin with a line like `frame 12 bytes`"
+  expect parse("# A buoy\n\nframe x bytes") fails SyntaxError { line_number: 3, .. }
+}
+
+test "a line that can't be read is named, with its field" {
+  (line, reason) = each(
+    ("a 0 8 signed", "expected an offset, a width, `signed` or `unsigned`, and coefficients"),
+    ("a 0 8 signed  ", "expected an offset, a width, `signed` or `unsigned`, and coefficients"),
+    ("a 0 8 int 0 1", "expected `signed` or `unsigned`, but found `int`"),
+    ("a x 8 signed 0 1", "the offset `x` isn't a signed 64-bit integer"),
+    ("a 0 8b signed 0 1", "the width `8b` isn't a signed 64-bit integer"),
+    ("a 0 8 signed 0 1.5", "the coefficient `1.5` isn't a signed 64-bit integer"),
+    (
+      "a 0 8 signed 9223372036854775808",
+      "the coefficient `9223372036854775808` isn't a signed 64-bit integer",
+    ),
+    ("a 0 8 signed 0 1 /", "the denominator `` isn't a signed 64-bit integer"),
+    ("a 0 8 signed 1 / 2 1 / 4", "the denominator `2 1 / 4` isn't a signed 64-bit integer"),
+  )
+
+  expect error_in("frame 1 byte\n\n{line}") == "line 3: field a: {reason}"
+}
+
+test "a field that's read is still checked" {
+  (line, reason) = each(
+    ("a 0 0 signed 0 1", "the width must be from 1 to 63 bits, or to 64 if the field is signed"),
+    ("a 1 32 signed 0 1", "some of its bits are outside the frame"),
+    ("a 0 8 signed / 4", "it needs at least one coefficient"),
+    ("a 0 8 signed 0 1 / 10", "the denominator must be a power of two"),
+    ("a 0 32 unsigned 0 0 1", "calibrating the raw value 3037000500 would overflow 64 bits"),
+    ("a 0 1 signed 0 1\na 1 1 signed 0 1", "an earlier field has the same name"),
+  )
+
+  expect error_in("frame 4 bytes\n{line}") == "field a: {reason}"
+}
+
+test "any numbers that are written read back the same" (frame_size: Size, samples: List<Field>) {
+  fields = samples.map(field => Field { ..field, name: "a" })
+  var text = "frame {frame_size} bytes\n"
+  for field in fields {
+    sign = if field.is_signed { "signed" } else { "unsigned" }
+    coefficients = field.coefficients.map(n => "{n}").join(" ")
+    text.add("a {field.offset} {field.width} {sign} {coefficients} / {field.denominator}\n")
+  }
+
+  expect parse(text) == Draft { frame_size, fields }
+}
