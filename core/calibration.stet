@@ -49,6 +49,12 @@ pub inline fn Calibration.apply(self, raw: Int) -> Int {
   proved require @low <= raw <= @high
   claim is_rounded(result, horner(@coefficients, raw, 0), @denominator())
 
+  // Most calibrations are straight lines, which are quicker without the loop.
+  if @coefficients is [intercept, slope] {
+    prove step_fits(@coefficients, raw, 0)
+    return divide_rounding(slope * raw + intercept, @shift)
+  }
+
   var numerator = 0
   for index in reverse 0..@coefficients.size {
     invariant numerator == horner(@coefficients, raw, index)
