@@ -91,6 +91,7 @@ data Decoder { slot: Slot, calibration: Calibration }
 
 // Checks the fields in order, and fails at the first that can't be used safely.
 pub fn Layout.new(frame_size: Size, fields: [Field]) -> Layout fails FieldError {
+  claim terminates
   claim succeeds == every index in 0..fields.size { is_acceptable(fields, index, frame_size) }
   claim if succeeds { result.frame_size == frame_size and result.fields == fields }
   claim if fails FieldError { name, .. } {
