@@ -13,3 +13,12 @@
 4. A field's raw value comes from its own bits, and never from outside the frame.
 5. Packing an unpacked raw value gives the original bits, and disturbs no others.
 6. Unpacking and calibrating a frame never allocates or frees memory.
+
+## Other rules
+- A frame that's longer than its layout is refused, like one that's too short. A caller slices off any header or checksum that the layout doesn't count.
+- Names are compared exactly, so `Leak` and `leak` are two fields. In a layout's text, a name can't contain a space or `#`.
+- A layout's text is read to its end before any field is checked, so a line that can't be read is reported ahead of an unsafe field above it.
+- A layout's text may have Windows line endings and a byte order mark.
+- A layout with no fields is accepted.
+- An overflow error gives the lowest raw value that overflows.
+- A new record holds zeros, which aren't calibrated values.
