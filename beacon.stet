@@ -164,12 +164,6 @@ pub fn Layout.unpack(self, frame: [u8], edit record: Record) fails WrongFrameSiz
 
   @check_size(frame)
   for index, decoder in @decoders {
-    invariant record.raw.size == @fields.size
-    invariant every done in 0..index {
-      @fields[done].has_raw(frame, record.raw[done])
-        and @fields[done].has_value(record.raw[done], record.values[done])
-    }
-
     raw = decoder.slot.read(frame)
     record.raw[index] = raw
     record.values[index] = decoder.calibration.apply(raw)

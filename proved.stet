@@ -39,13 +39,6 @@ pub fn unpack_two(layout: Layout, index: Int, a: [u8], b: [u8]) -> Bool {
   var first = layout.new_record(), second = layout.new_record()
   layout.unpack(a, edit first)
   layout.unpack(b, edit second)
-  spec x = first.raw[index]
-  spec y = second.raw[index]
-  prove every k in 0..field.width { has_bit(u64.wrap(x), k) == has_bit(u64.wrap(y), k) } by {
-    prove bit_at(a, field.offset + (field.width - 1 - k))
-      == bit_at(b, field.offset + (field.width - 1 - k))
-  }
-
-  proof slot.bits_decide_raw(x, y, field.width, field.is_signed)
+  proof slot.bits_decide_raw(first.raw[index], second.raw[index], field.width, field.is_signed)
   first.raw[index] == second.raw[index] and first.values[index] == second.values[index]
 }

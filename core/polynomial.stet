@@ -41,6 +41,7 @@ pub fn first_overflow(coefficients: [Int], low: Int, high: Int) -> Int? {
 
   var start = low, end = high
   loop {
+    // The stretch from `start` to `end` is the one to clear next, and all below it is safe.
     invariant low <= start <= end <= high
     invariant every x in low..start { is_safe_at(coefficients, x) }
     decreases (high - start, end - start)

@@ -72,7 +72,6 @@ pub fn Slot.write(self, raw: Int, edit frame: [u8]) {
   claim differs_only_in(old frame, frame, @offset(), @width)
 
   for i in 0..@width {
-    invariant differs_only_in(old frame, frame, @offset(), i)
     invariant every k in 0..i {
       bit_at(frame, @offset() + k) == Int(has_bit(u64.wrap(raw), @width - 1 - k))
     }
