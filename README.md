@@ -21,7 +21,7 @@ fn main() {
   frames: List<List<u8>> = [[0x80, 0x0f, 0xfc], [0x80]]
   for frame in frames {
     layout.unpack(frame, edit record) catch e {
-      Log.line("dropped: {e}")  // dropped: the frame has 1 byte, but should have 3
+      Console.print("dropped: {e}")  // dropped: the frame has 1 byte, but should have 3
       continue
     }
 
