@@ -66,6 +66,7 @@ pub type Layout {
   decoders: List<Decoder>,
 } where decoders.size == fields.size
   claim every index, field in @fields { @decoders[index].is_for(field, @frame_size) }
+  claim every index in 0..@fields.size { not repeats_name(@fields, index) }
 
 // One frame's fields, in the layout's order: their raw counts, and their calibrated values.
 pub type Record { pub readonly raw: List<Int>, pub readonly values: List<Int> }
@@ -136,7 +137,12 @@ pub fn Layout.parse(text: Str) -> Layout fails SyntaxError | FieldError {
 }
 
 // Returns a field's position in `fields`. Look it up once, before the receiving loop.
-pub fn Layout.index_of(self, name: Str) -> Int? { @fields.find_where(field => field.name == name) }
+pub fn Layout.index_of(self, name: Str) -> Int? {
+  claim if result is some(found) { 0 <= found < @fields.size }
+  claim every index, field in @fields { (result == index) == (field.name == name) }
+
+  @fields.find_where(field => field.name == name)
+}
 
 // Allocates a record for `unpack` to fill, as often as you like. It starts out as zeros.
 pub fn Layout.new_record(self) -> Record {
@@ -214,9 +220,12 @@ pub spec fn Field.has_value(self, raw: Int, value: Int) -> Bool {
 }
 
 spec fn is_acceptable(fields: [Field], index: Int, frame_size: Size) -> Bool {
+  0 <= index < fields.size and fields[index].is_safe(frame_size) and not repeats_name(fields, index)
+}
+
+spec fn repeats_name(fields: [Field], index: Int) -> Bool {
   0 <= index < fields.size
-    and fields[index].is_safe(frame_size)
-    and every earlier in 0..index { fields[earlier].name != fields[index].name }
+    and any earlier in 0..index { fields[earlier].name == fields[index].name }
 }
 
 spec fn Field.is_safe(self, frame_size: Size) -> Bool {

@@ -15,6 +15,13 @@ test "a field is found by its name" {
   expect layout.index_of("Flow") is none
 }
 
+test "a name has to match in full, and in case" {
+  names = ["temp_max", "air_temp", "Temp", "temp", "tem"]
+  layout = Layout(1, names.map(name => Field { ..level, name }))
+  for index, name in names { expect layout.index_of(name) == index }
+  expect layout.index_of(each("", "te", "temp_", "temp ", "TEMP", "temp_max_2")) is none
+}
+
 test "a width has to fit a signed 64-bit integer" {
   expect problem_with(Field { ..level, width: each(1, 63) }) is none
   expect problem_with(Field { ..level, width: 64, is_signed: true }) is none
