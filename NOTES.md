@@ -16,6 +16,7 @@
 
 ## Other rules
 - A frame that's longer than its layout is refused, like one that's too short. A caller slices off any header or checksum that the layout doesn't count.
+- If `pack` is given both a frame of the wrong size and a raw value that doesn't fit, it reports the size.
 - Names are compared exactly, so `Leak` and `leak` are two fields. In a layout's text, a name can't contain a space or `#`.
 - A layout's text is read to its end before any field is checked, so a line that can't be read is reported ahead of an unsafe field above it.
 - A layout's text may have Windows line endings and a byte order mark.

@@ -62,8 +62,10 @@ On one core, bench/ unpacks and calibrates the demo's seven fields in about 40 n
 - `unpack` accepts exactly the frames of the layout's size. Each raw value is the number that the field's bits stand for, and depends on no other bits.
 - Each calibrated value is the polynomial's exact value, rounded to the nearest integer, with halves going away from zero.
 - Packing an unpacked raw value always succeeds on a frame of the right size, gives the field its original bits, and leaves the frame's other bits alone.
+- `pack` accepts exactly the raw values that the field's width permits, in a frame of the right size. When it refuses a value, the error has that field's name and that value. When it or `unpack` refuses a frame, the error has the right two sizes. A refusal changes neither the frame nor the record.
 - `unpack`, which also calibrates, never allocates or frees memory, even when it refuses a frame.
 
 ## What's only tested
 - That a layout's text is read as the fields that it describes. Whatever is read then goes through `Layout.new`.
-- The reason that an error gives, its wording, and that it's about the first field at fault.
+- The wording of errors.
+- The reason that a `FieldError` gives, and that it's about the first field at fault.

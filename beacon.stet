@@ -161,6 +161,10 @@ pub fn Layout.unpack(self, frame: [u8], edit record: Record) fails WrongFrameSiz
   claim succeeds == (frame.size == @frame_size)
   claim record.raw.size == @fields.size
   claim if fails { identical(record, old record) }
+  claim if fails WrongFrameSize { expected, actual } {
+    expected == @frame_size and actual == frame.size
+  }
+
   claim if succeeds {
     every index, field in @fields {
       field.has_raw(frame, record.raw[index])
@@ -184,6 +188,12 @@ pub fn Layout.pack(self, index: Int, raw: Int, edit frame: [u8])
   spec field = @fields[index]
   claim succeeds == (frame.size == @frame_size and field.permits(raw))
   claim if fails { frame == old frame }
+  claim (fails WrongFrameSize { .. }) == (frame.size != @frame_size)
+  claim if fails WrongFrameSize { expected, actual } {
+    expected == @frame_size and actual == frame.size
+  }
+
+  claim if fails RawOutOfRange { name, raw: refused } { name == field.name and refused == raw }
   claim if succeeds {
     field.has_raw(frame, raw) and differs_only_in(old frame, frame, field.offset, field.width)
   }

@@ -106,7 +106,7 @@ test "a frame of the wrong size is refused, and the record is kept" {
   var record = layout.new_record()
   layout.unpack([0x80, 0, 0, 0], edit record)
   frame = List.filled(each(0, 3, 5), u8(0xff))
-  expect layout.unpack(frame, edit record) fails WrongFrameSize { expected: 4, .. }
+  expect layout.unpack(frame, edit record) fails WrongFrameSize { expected: 4, actual: frame.size }
   expect record.raw == [2048, 0, 0] and record.values == [3300, 0, 1]
 }
 
@@ -183,4 +183,24 @@ test "packing refuses a raw value that doesn't fit, and changes nothing" {
 test "packing refuses a frame of the wrong size" {
   var frame = List.filled(each(3, 5), u8(0))
   expect buoy().pack(0, 1, edit frame) fails WrongFrameSize { expected: 4, .. }
+}
+
+// Returns the message that a caller would see.
+fn error_from_packing(index: Int, raw: Int, frame_size: Size) -> Text {
+  var frame = List.filled(frame_size, u8(0))
+  buoy().pack(index, raw, edit frame) catch e { return "{e}" }
+  "no error"
+}
+
+test error_from_packing {
+  0, 4096, 4  => "field battery: it can't hold the raw value 4096"
+  1, -1025, 4 => "field water: it can't hold the raw value -1025"
+  2, 256, 4   => "field wave: it can't hold the raw value 256"
+  2, 255, 4   => "no error"
+  0, 1, 0     => "the frame has 0 bytes, but should have 4"
+  0, 1, 1     => "the frame has 1 byte, but should have 4"
+  0, 1, 5     => "the frame has 5 bytes, but should have 4"
+
+  // If both are wrong, the frame's size is reported.
+  0, 4096, 3  => "the frame has 3 bytes, but should have 4"
 }
