@@ -59,6 +59,7 @@ On one core, bench/ unpacks and calibrates the demo's seven fields in about 40 n
 - No frame can make an accepted layout overflow 64 bits at any step. Apart from the two mistakes above, no input makes the package panic, short of running out of memory.
 - `Layout.new` always finishes, and accepts exactly the layouts whose fields have distinct names, lie inside the frame and follow the rules under Layouts. So it never rejects a polynomial that's safe. When it fails, it names a field that's at fault.
 - `index_of` finds the one field that has exactly that name, and returns none only if there's no such field.
+- A new record holds a zero raw count and a zero value for each field.
 - `unpack` accepts exactly the frames of the layout's size. Each raw value is the number that the field's bits stand for, and depends on no other bits.
 - Each calibrated value is the polynomial's exact value, rounded to the nearest integer, with halves going away from zero.
 - Packing an unpacked raw value always succeeds on a frame of the right size, gives the field its original bits, and leaves the frame's other bits alone.

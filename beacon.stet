@@ -147,6 +147,7 @@ pub fn Layout.index_of(self, name: Str) -> Int? {
 // Allocates a record for `unpack` to fill, as often as you like. It starts out as zeros.
 pub fn Layout.new_record(self) -> Record {
   claim result.raw.size == @fields.size
+  claim every index in 0..@fields.size { result.raw[index] == 0 and result.values[index] == 0 }
 
   Record { raw: List.filled(@fields.size, 0), values: List.filled(@fields.size, 0) }
 }

@@ -89,6 +89,11 @@ fn buoy() -> Layout {
   ])
 }
 
+test "a new record holds zeros, even where a raw zero calibrates to something else" {
+  record = buoy().new_record()
+  expect record.raw == [0, 0, 0] and record.values == [0, 0, 0]
+}
+
 test "a frame, worked by hand" {
   layout = buoy()
   var record = layout.new_record()
