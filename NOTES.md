@@ -21,5 +21,6 @@
 - A layout's text is read to its end before any field is checked, so a line that can't be read is reported ahead of an unsafe field above it.
 - A layout's text may have Windows line endings and a byte order mark.
 - A layout with no fields is accepted.
+- Only the first field at fault is reported. If it has several problems, the error gives the first of: a repeated name, its width, its place in the frame, no coefficients, its denominator, an overflow.
 - An overflow error gives the lowest raw value that overflows.
 - A new record holds zeros, which aren't calibrated values.

@@ -57,7 +57,7 @@ On one core, bench/ unpacks and calibrates the demo's seven fields in about 40 n
 
 ## What's proved
 - No frame can make an accepted layout overflow 64 bits at any step. Apart from the two mistakes above, no input makes the package panic, short of running out of memory.
-- `Layout.new` always finishes, and accepts exactly the layouts whose fields have distinct names, lie inside the frame and follow the rules under Layouts. So it never rejects a polynomial that's safe. When it fails, it names a field that's at fault.
+- `Layout.new` always finishes, and accepts exactly the layouts whose fields have distinct names, lie inside the frame and follow the rules under Layouts. So it never rejects a polynomial that's safe. When it fails, it names the first field at fault, and a problem that this field really has. For an overflow, it gives the lowest raw value that overflows.
 - `index_of` finds the one field that has exactly that name, and returns none only if there's no such field.
 - A new record holds a zero raw count and a zero value for each field.
 - `unpack` accepts exactly the frames of the layout's size. Each raw value is the number that the field's bits stand for, and depends on no other bits.
@@ -69,4 +69,4 @@ On one core, bench/ unpacks and calibrates the demo's seven fields in about 40 n
 ## What's only tested
 - That a layout's text is read as the fields that it describes. Whatever is read then goes through `Layout.new`.
 - The wording of errors.
-- The reason that a `FieldError` gives, and that it's about the first field at fault.
+- Which problem is reported for a field that has several.

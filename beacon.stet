@@ -95,11 +95,7 @@ pub fn Layout.new(frame_size: Size, fields: [Field]) -> Layout fails FieldError 
   claim terminates
   claim succeeds == every index in 0..fields.size { is_acceptable(fields, index, frame_size) }
   claim if succeeds { result.frame_size == frame_size and result.fields == fields }
-  claim if fails FieldError { name, .. } {
-    any index, field in fields {
-      field.name == name and not is_acceptable(fields, index, frame_size)
-    }
-  }
+  claim if fails FieldError { name, problem } { is_first_fault(fields, frame_size, name, problem) }
 
   var decoders = List<Decoder>(), names = Set<Text>()
   for index, field in fields {
@@ -239,6 +235,38 @@ spec fn repeats_name(fields: [Field], index: Int) -> Bool {
     and any earlier in 0..index { fields[earlier].name == fields[index].name }
 }
 
+// Whether the first field that can't be accepted has this name, and really has this problem.
+spec fn is_first_fault(fields: [Field], frame_size: Size, name: Str, problem: Problem) -> Bool {
+  any index, field in fields {
+    field.name == name
+      and not is_acceptable(fields, index, frame_size)
+      and (if repeats_name(fields, index) {
+        problem == :duplicate_name
+      } else {
+        field.has_problem(problem, frame_size)
+      })
+      and every earlier in 0..index { is_acceptable(fields, earlier, frame_size) }
+  }
+}
+
+// Whether this is true of the field by itself, without looking at the others.
+spec fn Field.has_problem(self, problem: Problem, frame_size: Size) -> Bool {
+  match problem {
+    :duplicate_name => false
+    :bad_width => @width < 1 or @width > 64 or (@width == 64 and not @is_signed)
+    :outside_frame => @offset < 0 or @offset + @width > 8 * frame_size
+    :no_coefficients => @coefficients.size == 0
+    :bad_denominator => not @denominator.is_power_of_two()
+    :overflow(raw) => @first_overflows_at(raw)
+  }
+}
+
+spec fn Field.first_overflows_at(self, raw: Int) -> Bool {
+  @permits(raw) and not is_safe_at(@coefficients, raw) and every lower: Int {
+    if lower < raw and @permits(lower) { is_safe_at(@coefficients, lower) }
+  }
+}
+
 spec fn Field.is_safe(self, frame_size: Size) -> Bool {
   1 <= @width <= (if @is_signed { 64 } else { 63 })
     and 0 <= @offset
@@ -253,6 +281,7 @@ spec fn Field.is_safe(self, frame_size: Size) -> Bool {
 fn Decoder.new(field: Field, frame_size: Size) -> Decoder fails Problem {
   claim succeeds == field.is_safe(frame_size)
   claim if succeeds { result.is_for(field, frame_size) }
+  claim if fails Problem(problem) { field.has_problem(problem, frame_size) }
 
   width = Width.of(field.width) else fail :bad_width
   if width == 64 and not field.is_signed { fail :bad_width }

@@ -74,6 +74,20 @@ test "the error names the first field that fails" {
   expect "{error}" == "field depth: calibrating the raw value 128 would overflow 64 bits"
 }
 
+test "a field with several problems is reported for just the first" {
+  var field = Field { name: "level", offset: -1, width: 0, coefficients: [], denominator: 3 }
+  expect Layout(8, [level, field]) fails FieldError { name: "level", problem: :duplicate_name }
+  expect problem_with(field) == :bad_width
+  field.width = 8
+  expect problem_with(field) == :outside_frame
+  field.offset = 0
+  expect problem_with(field) == :no_coefficients
+  field.coefficients = [0, 1 << 62]
+  expect problem_with(field) == :bad_denominator
+  field.denominator = 4
+  expect problem_with(field) == :overflow(2)
+}
+
 fn buoy() -> Layout {
   Layout(4, [
     Field { name: "battery", offset: 0, width: 12, coefficients: [0, 6600], denominator: 4096 },

@@ -28,6 +28,12 @@ pub fn Calibration.new(coefficients: [Int], denominator: Int, low: Int, high: In
       and result.high == high
   }
 
+  claim if fails Overflow { raw } {
+    low <= raw <= high
+      and not is_safe_at(coefficients, raw)
+      and every lower in low..raw { is_safe_at(coefficients, lower) }
+  }
+
   if polynomial.first_overflow(coefficients, low, high) is some(raw) { fail Overflow { raw } }
   Calibration { coefficients, low, high, shift: denominator.trailing_zeros() }
 }
