@@ -1,4 +1,4 @@
-import ../beacon { FieldError, Layout }
+import ../beacon { FieldError, Layout, WrongFrameSize }
 
 // Returns the message that an operator would see.
 fn error_in(text: Str) -> Text {
@@ -42,11 +42,18 @@ test "the frame's size has to come first" {
   expect parse("# A buoy\n\nframe x bytes") fails SyntaxError { line_number: 3, .. }
 }
 
+test "the first line has just those three words" {
+  text =
+    each("size 12 bytes", "Frame 12 bytes", "frame 12 bytes 2", "frame 1 byte a 0 8 signed 0 1")
+  expect error_in(text) == "line 1: a layout must begin with a line like `frame 12 bytes`"
+}
+
 test "a line that can't be read is named, with its field" {
   (line, reason) = each(
     ("a 0 8 signed", "expected an offset, a width, `signed` or `unsigned`, and coefficients"),
     ("a 0 8 signed  ", "expected an offset, a width, `signed` or `unsigned`, and coefficients"),
     ("a 0 8 int 0 1", "expected `signed` or `unsigned`, but found `int`"),
+    ("a 0 8 Signed 0 1", "expected `signed` or `unsigned`, but found `Signed`"),
     ("a x 8 signed 0 1", "the offset `x` isn't a signed 64-bit integer"),
     ("a 0 8b signed 0 1", "the width `8b` isn't a signed 64-bit integer"),
     ("a 0 8 signed 0 1.5", "the coefficient `1.5` isn't a signed 64-bit integer"),
@@ -72,6 +79,43 @@ test "a field that's read is still checked" {
   )
 
   expect error_in("frame 4 bytes\n{line}") == "field a: {reason}"
+}
+
+test "a line that can't be read is reported ahead of an unsafe field above it" {
+  unsafe = each("a 0 0 signed 0 1", "a 0 32 unsigned 0 0 1", "a 0 1 signed 0 1\na 1 1 signed 0 1")
+  text = "frame 4 bytes\n{unsafe}\n"
+  expect Layout.parse(text) fails FieldError { name: "a", .. }
+  expect Layout.parse("{text}b 0 8 int 0 1") fails SyntaxError { name: some("b"), .. }
+}
+
+test "the first line that can't be read is the one that's reported" {
+  text = "frame 1 byte\na 0 8 signed 0 1\n# b is next\nb 0 8\nc 0 8"
+  expect Layout.parse(text) fails SyntaxError { line_number: 4, name: some("b"), .. }
+}
+
+test "a layout with no fields loads and unpacks" {
+  size = each(0, 1, 12)
+  layout = Layout.parse("frame {size} bytes{each("", "\n", "\n\n# Nothing yet\n")}")
+  expect layout.frame_size == size and layout.fields.is_empty()
+  expect layout.index_of("frame") is none
+
+  var record = layout.new_record()
+  layout.unpack(List.filled(size, u8(0xff)), edit record)
+  expect record.raw.is_empty() and record.values.is_empty()
+  expect layout.unpack(List.filled(size + 1, u8(0)), edit record) fails WrongFrameSize { .. }
+}
+
+test "names that differ only in case are two fields" {
+  layout = Layout.parse("frame 1 byte\nLeak 0 1 unsigned 0 1\nleak 1 1 unsigned 0 1")
+  expect layout.index_of("Leak") == 0 and layout.index_of("leak") == 1
+}
+
+test "a name ends at a space or a #" {
+  expect Layout.parse("frame 1 byte\ntank{each(" ", "#")}2 0 8 signed 0 1") fails SyntaxError {
+    line_number: 2,
+    name: some("tank"),
+    ..,
+  }
 }
 
 test "any numbers that are written read back the same" (frame_size: Size, samples: List<Field>) {
