@@ -1,3 +1,4 @@
+import random
 import ../beacon { FieldError, Layout, WrongFrameSize }
 
 // Returns the message that an operator would see.
@@ -128,4 +129,80 @@ test "any numbers that are written read back the same" (frame_size: Size, sample
   }
 
   expect parse(text) == Draft { frame_size, fields }
+}
+
+fn pick(edit rng: random.Rng, choices: [Str]) -> Text { choices[rng.below(choices.size)] }
+
+// A safe field for a frame of 16 bytes. Its name ends with `number`, so that names are distinct.
+fn random_field(edit rng: random.Rng, number: Int) -> Field {
+  stem = pick(edit rng, ["", "Leak", "wind_m/s", "°C", "signed", "-", "long_".repeat(20)])
+  Field {
+    name: "{stem}{number}",
+    offset: rng.below(121),
+    width: 1 + rng.below(8),
+    is_signed: rng.below(2) == 0,
+    coefficients: List.filled_by(1 + rng.below(6), _ => rng.below(2001) - 1000),
+    denominator: if rng.below(2) == 0 { 1 } else { 1 << rng.below(63) },
+  }
+}
+
+fn columns_of(edit rng: random.Rng, field: Field) -> List<Text> {
+  sign = if field.is_signed { "signed" } else { "unsigned" }
+  var columns: List<Text> = [field.name, "{field.offset}", "{field.width}", sign]
+  for coefficient in field.coefficients { columns.push("{coefficient}") }
+  if field.denominator != 1 or rng.below(2) == 0 {
+    columns.push("/{pick(edit rng, ["", " ", "\t"])}{field.denominator}")
+  }
+
+  columns
+}
+
+// Writes the columns as one line, with any spacing, comment and line ending. Lines that say
+// nothing may come before it.
+fn add_line(edit rng: random.Rng, edit text: Text, columns: [Text]) {
+  while rng.below(3) == 0 {
+    text.add(pick(edit rng, ["\n", "\r\n", " \t\n", "## Note ##\n", "  # old 0 8 signed 0 1\n"]))
+  }
+
+  text.add(pick(edit rng, ["", "  ", "\t"]))
+  for index, column in columns {
+    if index > 0 { text.add(pick(edit rng, [" ", "    ", "\t"])) }
+    text.add(column)
+  }
+
+  text.add(pick(edit rng, ["", " ", "#", "# 5", " # was 7 / 2  # or 3"]))
+  text.add(pick(edit rng, ["\n", "\r\n"]))
+}
+
+fn write_layout(edit rng: random.Rng, fields: [Field]) -> Text {
+  var text = pick(edit rng, ["", "\u{feff}"])
+  add_line(edit rng, edit text, ["frame", "16", "bytes"])
+  for field in fields {
+    columns = columns_of(edit rng, field)
+    add_line(edit rng, edit text, columns)
+  }
+
+  text
+}
+
+test "a layout loads as the fields that were written, however it's laid out" (seed: Int) {
+  var rng = random.new(seed)
+  fields = List.filled_by(rng.below(50), number => random_field(edit rng, number))
+  text = write_layout(edit rng, fields)
+  for version in [text[..], text.trim_end()] {
+    layout = Layout.parse(version)
+    expect layout.frame_size == 16
+    expect layout.fields == fields
+  }
+}
+
+test "an error's line number counts comments and blank lines" (seed: Int) {
+  var rng = random.new(seed)
+  fields = List.filled_by(rng.below(10), number => random_field(edit rng, number))
+  above = write_layout(edit rng, fields)
+  expect Layout.parse("{above}bad 0 8\nnext 0 8 signed 0 1") fails SyntaxError {
+    line_number: above.count("\n") + 1,
+    name: some("bad"),
+    ..,
+  }
 }
