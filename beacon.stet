@@ -6,7 +6,7 @@
 pub module
 
 import ./core/calibration { Calibration, is_rounded }
-import ./core/layout_text
+import ./core/layout_text { describes_layout }
 import ./core/polynomial { horner, is_safe_at }
 import ./core/slot { Slot, Width, differs_only_in, has_bits, is_in_range }
 
@@ -128,6 +128,10 @@ pub fn Layout.new(frame_size: Size, fields: [Field]) -> Layout fails FieldError 
 //     battery_mv  0       12     unsigned  0 6600 / 4096
 //     water_cc    12      12     signed    0 25 / 8
 pub fn Layout.parse(text: Str) -> Layout fails SyntaxError | FieldError {
+  spec lines = text.trim_prefix("\u{feff}").lines()
+  claim terminates
+  claim if succeeds { describes_layout(lines, result.frame_size, result.fields) }
+
   draft = layout_text.parse(text)
   Layout(draft.frame_size, draft.fields)
 }

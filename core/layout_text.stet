@@ -8,10 +8,19 @@ must not panic
 pub data Draft { frame_size: Size, fields: List<Field> }
 
 pub fn parse(text: Str) -> Draft fails SyntaxError {
+  spec lines = text.trim_prefix("\u{feff}").lines()
+  claim if succeeds { describes_layout(lines, result.frame_size, result.fields) }
+
   var frame_size: Size? = none, fields = List<Field>()
 
   // Some editors begin a file with a byte order mark.
   for index, whole_line in text.trim_prefix("\u{feff}").lines() {
+    invariant if frame_size is some(size) {
+      describes_layout(lines[..index], size, fields)
+    } else {
+      fields.size == 0 and lines[..index].filter(each => has_content(each)).size == 0
+    }
+
     (line, _comment) = whole_line.cut('#')
     if line.is_blank() { continue }
     if frame_size is none {
@@ -25,6 +34,8 @@ pub fn parse(text: Str) -> Draft fails SyntaxError {
 }
 
 fn parse_frame_size(line: Str) -> Size? {
+  claim if result is some(size) { describes_frame(line, size) }
+
   ["frame", count, "bytes" | "byte"] = line.words().list() else return none
   Size.of(try count.to_int())
 }
@@ -38,6 +49,8 @@ fn missing_frame_size(line_number: Int) -> SyntaxError {
 }
 
 fn parse_field(line: Str, line_number: Int) -> Field fails SyntaxError {
+  claim if succeeds { describes_field(line.words_n(5), result) }
+
   // The columns are split first, so that a name such as wind_m/s isn't taken for a fraction.
   columns = line.words_n(5)
   parse_columns(columns) catch e {
@@ -48,6 +61,8 @@ fn parse_field(line: Str, line_number: Int) -> Field fails SyntaxError {
 data BadColumn { reason: Text }
 
 fn parse_columns(columns: [Str]) -> Field fails BadColumn {
+  claim if succeeds { describes_field(columns, result) }
+
   [name, offset, width, sign, fraction] = columns else fail BadColumn {
     reason: "expected an offset, a width, `signed` or `unsigned`, and coefficients",
   }
@@ -73,4 +88,41 @@ fn parse_columns(columns: [Str]) -> Field fails BadColumn {
 
 fn parse_number(word: Str, role: Str) -> Int fails BadColumn {
   word.to_int() else fail BadColumn { reason: "the {role} `{word}` isn't a signed 64-bit integer" }
+}
+
+// Whether the lines that have content give this frame size, and then just these fields, in order.
+pub spec fn describes_layout(lines: [Str], frame_size: Size, fields: [Field]) -> Bool {
+  content = lines.filter(line => has_content(line))
+  content.size == fields.size + 1
+    and describes_frame(content[0].cut('#').0, frame_size)
+    and every index, field in fields {
+      describes_field(content[index + 1].cut('#').0.words_n(5), field)
+    }
+}
+
+spec fn has_content(line: Str) -> Bool { not line.cut('#').0.is_blank() }
+
+spec fn describes_frame(line: Str, frame_size: Size) -> Bool {
+  words = line.words().list()
+  words.size == 3
+    and words[0] == "frame"
+    and parsed_int(words[1]) == frame_size
+    and (words[2] == "bytes" or words[2] == "byte")
+}
+
+spec fn describes_field(columns: [Str], field: Field) -> Bool {
+  if columns.size != 5 { return false }
+  (numerator, denominator) = columns[4].cut('/')
+  coefficients = numerator.words().list()
+  columns[0] == field.name
+    and parsed_int(columns[1]) == field.offset
+    and parsed_int(columns[2]) == field.width
+    and columns[3] == (if field.is_signed { "signed" } else { "unsigned" })
+    and coefficients.size == field.coefficients.size
+    and (every power, word in coefficients { parsed_int(word) == field.coefficients[power] })
+    and if denominator is some(word) {
+      parsed_int(word.trim()) == field.denominator
+    } else {
+      field.denominator == 1
+    }
 }
