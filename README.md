@@ -58,7 +58,7 @@ On one core, bench/ unpacks and calibrates the demo's seven fields in about 40 n
 ## What's proved
 - No frame can make an accepted layout overflow 64 bits at any step. Apart from the two mistakes above, no input makes the package panic, short of running out of memory.
 - `Layout.new` always finishes, and accepts exactly the layouts whose fields have distinct names, lie inside the frame and follow the rules under Layouts. So it never rejects a polynomial that's safe. When it fails, it names the first field at fault, and a problem that this field really has. For an overflow, it gives the lowest raw value that overflows.
-- `Layout.parse` always finishes. A layout that it returns has the frame size and the fields that the text gives, with the same names and numbers, in the same order, and with none dropped or added.
+- `Layout.parse` always finishes. A layout that it returns has the frame size and the fields that the text gives, with the same names and numbers, in the same order, and with none dropped or added. It gives a `SyntaxError` exactly when the text isn't in the form above, even if a field is also unsafe. Any other text is accepted or rejected as `Layout.new` would its fields.
 - `index_of` finds the one field that has exactly that name, and returns none only if there's no such field.
 - A new record holds a zero raw count and a zero value for each field.
 - `unpack` accepts exactly the frames of the layout's size. Each raw value is the number that the field's bits stand for, and depends on no other bits.
@@ -68,6 +68,6 @@ On one core, bench/ unpacks and calibrates the demo's seven fields in about 40 n
 - `unpack`, which also calibrates, never allocates or frees memory, even when it refuses a frame.
 
 ## What's only tested
-- That `Layout.parse` accepts every well-written text of a safe layout, and which error it gives for any other.
+- The line, the field and the reason that a `SyntaxError` gives.
 - The wording of errors.
 - Which problem is reported for a field that has several.

@@ -6,7 +6,7 @@
 pub module
 
 import ./core/calibration { Calibration, is_rounded }
-import ./core/layout_text { describes_layout }
+import ./core/layout_text { Draft, describes_layout }
 import ./core/polynomial { horner, is_safe_at }
 import ./core/slot { Slot, Width, differs_only_in, has_bits, is_in_range }
 
@@ -131,6 +131,26 @@ pub fn Layout.parse(text: Str) -> Layout fails SyntaxError | FieldError {
   spec lines = text.trim_prefix("\u{feff}").lines()
   claim terminates
   claim if succeeds { describes_layout(lines, result.frame_size, result.fields) }
+
+  // A line that can't be read is reported ahead of any unsafe field.
+  claim (fails SyntaxError { .. })
+    == every draft: Draft { not describes_layout(lines, draft.frame_size, draft.fields) }
+
+  // Any other text is accepted or rejected just as `new` would its fields.
+  claim every draft: Draft {
+    if describes_layout(lines, draft.frame_size, draft.fields) {
+      succeeds == every index in 0..draft.fields.size {
+        is_acceptable(draft.fields, index, draft.frame_size)
+      }
+    }
+  }
+
+  claim if fails FieldError { name, problem } {
+    any draft: Draft {
+      describes_layout(lines, draft.frame_size, draft.fields)
+        and is_first_fault(draft.fields, draft.frame_size, name, problem)
+    }
+  }
 
   draft = layout_text.parse(text)
   Layout(draft.frame_size, draft.fields)

@@ -11,6 +11,17 @@ pub fn parse(text: Str) -> Draft fails SyntaxError {
   spec lines = text.trim_prefix("\u{feff}").lines()
   claim if succeeds { describes_layout(lines, result.frame_size, result.fields) }
 
+  // The text can't be read in any other way.
+  claim if succeeds {
+    every draft: Draft {
+      if describes_layout(lines, draft.frame_size, draft.fields) { draft == result }
+    }
+  }
+
+  claim if fails {
+    every draft: Draft { not describes_layout(lines, draft.frame_size, draft.fields) }
+  }
+
   var frame_size: Size? = none, fields = List<Field>()
 
   // Some editors begin a file with a byte order mark.
@@ -34,7 +45,7 @@ pub fn parse(text: Str) -> Draft fails SyntaxError {
 }
 
 fn parse_frame_size(line: Str) -> Size? {
-  claim if result is some(size) { describes_frame(line, size) }
+  claim every size: Size { (result == size) == describes_frame(line, size) }
 
   ["frame", count, "bytes" | "byte"] = line.words().list() else return none
   Size.of(try count.to_int())
@@ -50,6 +61,9 @@ fn missing_frame_size(line_number: Int) -> SyntaxError {
 
 fn parse_field(line: Str, line_number: Int) -> Field fails SyntaxError {
   claim if succeeds { describes_field(line.words_n(5), result) }
+  claim if fails {
+    every field: Field { not describes_field(line.words_n(5), field) }
+  }
 
   // The columns are split first, so that a name such as wind_m/s isn't taken for a fraction.
   columns = line.words_n(5)
@@ -62,6 +76,9 @@ data BadColumn { reason: Text }
 
 fn parse_columns(columns: [Str]) -> Field fails BadColumn {
   claim if succeeds { describes_field(columns, result) }
+  claim if fails {
+    every field: Field { not describes_field(columns, field) }
+  }
 
   [name, offset, width, sign, fraction] = columns else fail BadColumn {
     reason: "expected an offset, a width, `signed` or `unsigned`, and coefficients",
