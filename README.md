@@ -62,8 +62,8 @@ On one core, bench/ unpacks and calibrates the demo's seven fields in about 40 n
 - `index_of` finds the one field that has exactly that name, and returns none only if there's no such field.
 - A new record holds a zero raw count and a zero value for each field.
 - `unpack` accepts exactly the frames of the layout's size. Each raw value is the number that the field's bits stand for, and depends on no other bits.
-- Each calibrated value is the polynomial's exact value, rounded to the nearest integer, with halves going away from zero.
-- Packing an unpacked raw value always succeeds on a frame of the right size, gives the field its original bits, and leaves the frame's other bits alone.
+- Each calibrated value is the polynomial's exact value, rounded to the nearest integer, with halves going away from zero. That's the value of c0 + c1·raw + c2·raw² + …, and it doesn't depend on what the record held before.
+- Packing an unpacked raw value always succeeds on a frame of the right size, gives the field its original bits, and leaves the frame's other bits alone. Unpacking a value that was packed gives that value.
 - `pack` accepts exactly the raw values that the field's width permits, in a frame of the right size. When it refuses a value, the error has that field's name and that value. When it or `unpack` refuses a frame, the error has the right two sizes. A refusal changes neither the frame nor the record.
 - `unpack`, which also calibrates, never allocates or frees memory, even when it refuses a frame.
 

@@ -1,8 +1,10 @@
 // Rules about several calls. This file is only here for its proofs, and callers can't import it.
 
 import cursor/bits { bit_at }
+import ./core/calibration { is_rounded }
+import ./core/polynomial { horner }
 import ./core/slot
-import ./beacon { Layout }
+import ./beacon { Field, Layout, Record }
 
 // Packing an unpacked raw value is never refused, and gives the original bits, whatever `target`
 // held before. Its other bits stay as they were.
@@ -41,4 +43,70 @@ pub fn unpack_two(layout: Layout, index: Int, a: [u8], b: [u8]) -> Bool {
   layout.unpack(b, edit second)
   proof slot.bits_decide_raw(first.raw[index], second.raw[index], field.width, field.is_signed)
   first.raw[index] == second.raw[index] and first.values[index] == second.values[index]
+}
+
+// What a simulator packs is what a station unpacks.
+pub fn pack_then_unpack(layout: Layout, index: Int, raw: Int, edit frame: [u8]) -> Int {
+  require 0 <= index < layout.fields.size, frame.size == layout.frame_size
+  spec field = layout.fields[index]
+  claim succeeds == field.permits(raw)
+  claim if succeeds { result == raw }
+
+  var record = layout.new_record()
+  layout.pack(index, raw, edit frame)
+  layout.unpack(frame, edit record)
+  proof slot.bits_decide_raw(record.raw[index], raw, field.width, field.is_signed)
+  record.raw[index]
+}
+
+// Nothing of an earlier frame shows up in a later one's readings.
+pub fn unpack_into_used(layout: Layout, index: Int, frame: [u8], edit used: Record) -> Bool {
+  require 0 <= index < layout.fields.size, frame.size == layout.frame_size
+  require used.raw.size == layout.fields.size
+  spec field = layout.fields[index]
+  claim succeeds and result
+
+  var fresh = layout.new_record()
+  layout.unpack(frame, edit fresh)
+  layout.unpack(frame, edit used)
+  proof slot.bits_decide_raw(fresh.raw[index], used.raw[index], field.width, field.is_signed)
+  fresh.raw[index] == used.raw[index] and fresh.values[index] == used.values[index]
+}
+
+// `unpack` is proved to meet `has_value`, which uses Horner's rule as the code does. This checks it
+// against the polynomial as an operator reads it: no whole number is nearer than the reading.
+pub proof fn value_is_nearest(field: Field, raw: Int, value: Int, other: Int) {
+  require field.has_value(raw, value)
+
+  spec exact = sum_of_terms(field.coefficients, raw, 0)
+  claim (value * field.denominator - exact).abs() <= (other * field.denominator - exact).abs()
+
+  horner_is_sum_of_terms(field.coefficients, raw, 0)
+}
+
+// Rounding has no bias: a reading below zero is the mirror image of one above it.
+pub proof fn rounding_is_symmetric(numerator: Int, denominator: Int, above: Int, below: Int) {
+  require denominator > 0
+  require is_rounded(above, numerator, denominator), is_rounded(below, -numerator, denominator)
+  claim below == -above
+}
+
+// Adds up c0 + c1 * x + c2 * x * x + …, beginning with the term at `first`.
+spec fn sum_of_terms(coefficients: [Int], x: Int, first: Int) -> Int {
+  decreases coefficients.size - first
+
+  if not (0 <= first < coefficients.size) { return 0 }
+  coefficients[first] * power(x, first) + sum_of_terms(coefficients, x, first + 1)
+}
+
+spec fn power(x: Int, exponent: Int) -> Int {
+  if exponent <= 0 { 1 } else { x * power(x, exponent - 1) }
+}
+
+proof fn horner_is_sum_of_terms(coefficients: [Int], x: Int, first: Int) {
+  require first >= 0
+  decreases coefficients.size - first
+  claim horner(coefficients, x, first) * power(x, first) == sum_of_terms(coefficients, x, first)
+
+  if first < coefficients.size { horner_is_sum_of_terms(coefficients, x, first + 1) }
 }
