@@ -1,4 +1,6 @@
 import random
+import sim
+import tasks
 import ./tests/plain
 
 const level = Field { name: "level", offset: 0, width: 8 }
@@ -222,4 +224,22 @@ test error_from_packing {
 
   // If both are wrong, the frame's size is reported.
   0, 4096, 3  => "the frame has 3 bytes, but should have 4"
+}
+
+test "unpacking into a record for another number of fields panics" {
+  sim.allow_panics(1)
+  other = Layout(4, List.filled_by(each(0, 2, 4), i => Field { ..level, name: "f{i}" }))
+  expect tasks.isolated(() => {
+    var record = other.new_record()
+    buoy().unpack([0, 0, 0, 0], edit record)
+  }) fails tasks.StopReport { reason: :panic, .. }
+}
+
+test "packing at an index that no field has panics" {
+  sim.allow_panics(1)
+  index = each(-1, 3)
+  expect tasks.isolated(() => error_from_packing(index, 0, 4)) fails tasks.StopReport {
+    reason: :panic,
+    ..,
+  }
 }
