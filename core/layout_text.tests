@@ -37,6 +37,11 @@ test "a file that was saved on Windows" {
   expect layout.fields == [Field { name: "a", offset: 0, width: 8 }]
 }
 
+test "a carriage return alone doesn't end a line, or its comment" {
+  expect parse("frame 1 byte\ra 0 8 signed 0 1") fails SyntaxError { line_number: 1, .. }
+  expect parse("frame 1 byte  # was:\ra 0 8 signed 0 1").fields.is_empty()
+}
+
 test "the frame's size has to come first" {
   text = each("", "frame 12", "frame 96 bits", "frame -1 bytes", "a 0 8 signed 0 1\nframe 1 byte")
   expect error_in(text) == "line 1: a layout must begin with a line like `frame 12 bytes`"
