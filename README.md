@@ -58,7 +58,7 @@ On one core, bench/ unpacks and calibrates the demo's seven fields in about 40 n
 ## What's proved
 - No frame can make an accepted layout overflow 64 bits at any step. Apart from the two mistakes above, no input makes the package panic, short of running out of memory.
 - `Layout.new` always finishes, and accepts exactly the layouts whose fields have distinct names, lie inside the frame and follow the rules under Layouts. So it never rejects a polynomial that's safe. When it fails, it names the first field at fault, and a problem that this field really has. For an overflow, it gives the lowest raw value that overflows.
-- `Layout.parse` always finishes. A layout that it returns has the frame size and the fields that the text gives, with the same names and numbers, in the same order, and with none dropped or added. It gives a `SyntaxError` exactly when the text isn't in the form above, even if a field is also unsafe. Any other text is accepted or rejected as `Layout.new` would its fields.
+- `Layout.parse` always finishes. A layout that it returns has the frame size and the fields that the text gives, with the same names and numbers, in the same order, and with none dropped or added. It gives a `SyntaxError` exactly when the text can't be read as a frame size and then fields, even if a field is also unsafe. Any other text is accepted or rejected as `Layout.new` would its fields.
 - `index_of` finds the one field that has exactly that name, and returns none only if there's no such field.
 - A new record holds a zero raw count and a zero value for each field.
 - `unpack` accepts exactly the frames of the layout's size. Each raw value is the number that the field's bits stand for, and depends on no other bits.
@@ -67,7 +67,17 @@ On one core, bench/ unpacks and calibrates the demo's seven fields in about 40 n
 - `pack` accepts exactly the raw values that the field's width permits, in a frame of the right size. When it refuses a value, the error has that field's name and that value. When it or `unpack` refuses a frame, the error has the right two sizes. A refusal changes neither the frame nor the record.
 - `unpack`, which also calibrates, never allocates or frees memory, even when it refuses a frame.
 
+## Where the proofs stop
+- They assume that Stet's own libraries are right, and that memory doesn't run out. The claims about a layout's text split it into lines and words with the same library calls as the code does.
+- That `unpack` never allocates or frees is checked on this project's own build. It isn't checked again in a program that imports the package, or for JavaScript.
+- Loading is proved to finish, but not to be quick. bench/ times a hard polynomial.
+- Nothing can check that a layout matches the transmitter, or that a record is read with the layout that filled it.
+
 ## What's only tested
+- That a layout's text is split as an operator would expect, with any mix of spaces, tabs, comments and line endings.
 - The line, the field and the reason that a `SyntaxError` gives.
-- The wording of errors.
 - Which problem is reported for a field that has several.
+- The wording of errors.
+
+## What's checked at run time
+The caller's two mistakes under Calls. That each of them panics is tested.
