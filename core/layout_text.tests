@@ -37,9 +37,15 @@ test "a file that was saved on Windows" {
   expect layout.fields == [Field { name: "a", offset: 0, width: 8 }]
 }
 
-test "a carriage return alone doesn't end a line, or its comment" {
-  expect parse("frame 1 byte\ra 0 8 signed 0 1") fails SyntaxError { line_number: 1, .. }
-  expect parse("frame 1 byte  # was:\ra 0 8 signed 0 1").fields.is_empty()
+test "a carriage return alone doesn't end a line, so the line is refused" {
+  (text, line_number) = each(
+    ("frame 1 byte\ra 0 8 signed 0 1", 1),
+    ("frame 1 byte  # A buoy\ra 0 8 signed 0 1\r", 1),
+    ("frame 4 bytes\n# This one overflows.\ra 0 32 unsigned 0 0 1\n", 2),
+    ("frame 1 byte\na 0 8 signed 0 1\r7\n", 2),
+  )
+
+  expect Layout.parse(text) fails SyntaxError { line_number, .. }
 }
 
 test "the frame's size has to come first" {
