@@ -217,3 +217,20 @@ test "an error's line number counts comments and blank lines" (seed: Int) {
     ..,
   }
 }
+
+// Unicode lists these as ending a line, besides LF and CR LF, and some editors show them that way.
+const other_line_endings: List<Text> = ["\r", "\u{b}", "\u{c}", "\u{85}", "\u{2028}", "\u{2029}"]
+
+test "whatever ends its lines, a layout never loads as other fields than were written" (seed: Int) {
+  var rng = random.new(seed), text = ""
+  fields = List.filled_by(1 + rng.below(5), number => random_field(edit rng, number))
+  for line in write_layout(edit rng, fields).lines() {
+    text.add(line)
+    text.add(
+      if rng.below(4) == 0 { other_line_endings[rng.below(other_line_endings.size)] } else { "\n" }
+    )
+  }
+
+  draft = parse(text) catch SyntaxError(_) { return }
+  expect draft == Draft { frame_size: 16, fields }
+}
