@@ -33,7 +33,7 @@ fn main() {
 demo/ has a longer example, which `stet run demo/main.stet` builds and runs.
 
 ## Layouts
-The first line gives the frame's size, and each later line is a field. `#` starts a comment.
+The first line gives the frame's size, and each later line is a field. `#` starts a comment. Lines end with LF or CR LF.
 
 - **Offset and width** count bits. Bit 0 is the most significant bit of the first byte, and a field's most significant bit comes first. Fields may overlap, or leave gaps.
 - **Sign** is `unsigned`, for 1 to 63 bits, or `signed`, for 1 to 64 bits of two's complement.
@@ -68,13 +68,13 @@ On one core, bench/ unpacks and calibrates the demo's seven fields in about 40 n
 - `unpack`, which also calibrates, never allocates or frees memory, even when it refuses a frame.
 
 ## Where the proofs stop
-- They assume that Stet's own libraries are right, and that memory doesn't run out. The claims about a layout's text split it into lines and words with the same library calls as the code does.
+- They assume that Stet's own libraries are right, and that memory doesn't run out. The claims about a layout's text split it into lines and words, and look for stray line breaks, with the same calls as the code does.
 - That `unpack` never allocates or frees is checked on this project's own build. It isn't checked again in a program that imports the package, or for JavaScript.
 - Loading is proved to finish, but not to be quick. bench/ times a hard polynomial.
 - Nothing can check that a layout matches the transmitter, or that a record is read with the layout that filled it.
 
 ## What's only tested
-- That a layout's text is split as an operator would expect, with any mix of spaces, tabs, comments and line endings.
+- That a layout's text is split as an operator would expect, with any mix of spaces, tabs, comments, LF and CR LF, and that no other line break can hide a field.
 - The line, the field and the reason that a `SyntaxError` gives.
 - Which problem is reported for a field that has several.
 - The wording of errors.

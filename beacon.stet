@@ -49,7 +49,8 @@ FieldError is Shown {
   }
 }
 
-// A line of a layout's text that can't be read. If the line is a field's, `name` is that field's.
+// A line of a layout's text that can't be read. If the fault is in a field's columns, `name` is
+// that field's.
 pub data SyntaxError { line_number: Int, name: Text?, reason: Text }
 
 SyntaxError is Shown {

@@ -1,5 +1,6 @@
 // Reads the text that an operator writes. README.md describes it.
 
+import unicode
 import ../beacon { Field, SyntaxError }
 
 must not panic
@@ -32,6 +33,16 @@ pub fn parse(text: Str) -> Draft fails SyntaxError {
       fields.size == 0 and lines[..index].filter(each => has_content(each)).size == 0
     }
 
+    invariant every earlier in lines[..index] { not has_stray_break(earlier) }
+
+    if has_stray_break(whole_line) {
+      fail SyntaxError {
+        line_number: index + 1,
+        name: none,
+        reason: "it has a line break that isn't LF or CR LF",
+      }
+    }
+
     (line, _comment) = whole_line.cut('#')
     if line.is_blank() { continue }
     if frame_size is none {
@@ -42,6 +53,16 @@ pub fn parse(text: Str) -> Draft fails SyntaxError {
   }
 
   Draft { frame_size: frame_size else fail missing_frame_size(1), fields }
+}
+
+// Editors disagree on whether these end a line. To guess that one doesn't would let a comment hide
+// the field after it, and to guess that it does could load a field that was commented out.
+const stray_breaks: List<Text> = ["\r", "\u{b}", "\u{c}", "\u{85}", "\u{2028}", "\u{2029}"]
+
+// One at either end of a line doesn't count, since the line means the same either way.
+fn has_stray_break(line: Str) -> Bool {
+  inside = unicode.trim(line)
+  stray_breaks.any(stray => inside.contains(stray))
 }
 
 fn parse_frame_size(line: Str) -> Size? {
@@ -107,10 +128,12 @@ fn parse_number(word: Str, role: Str) -> Int fails BadColumn {
   word.to_int() else fail BadColumn { reason: "the {role} `{word}` isn't a signed 64-bit integer" }
 }
 
-// Whether the lines that have content give this frame size, and then just these fields, in order.
+// Whether no line has a stray break, and those that have content give this frame size, and then
+// just these fields, in order.
 pub spec fn describes_layout(lines: [Str], frame_size: Size, fields: [Field]) -> Bool {
   content = lines.filter(line => has_content(line))
   content.size == fields.size + 1
+    and (every line in lines { not has_stray_break(line) })
     and describes_frame(content[0].cut('#').0, frame_size)
     and every index, field in fields {
       describes_field(content[index + 1].cut('#').0.words_n(5), field)

@@ -234,3 +234,15 @@ test "whatever ends its lines, a layout never loads as other fields than were wr
   draft = parse(text) catch SyntaxError(_) { return }
   expect draft == Draft { frame_size: 16, fields }
 }
+
+test "any other line ending is refused between two lines, even after a comment" {
+  ending = each(other_line_endings)
+  text = "frame 1 byte\n{each("# Note", "a 0 8 signed 0 1")}{ending}b 0 8 signed 0 1"
+  expect error_in(text) == "line 2: it has a line break that isn't LF or CR LF"
+}
+
+test "any other line ending is harmless where a line ends anyway" {
+  ending = each(other_line_endings)
+  text = "frame 1 byte  # Note{ending}\r\n{ending}\n{ending}# Note\na 0 8 unsigned 0 1\r\r\n"
+  expect Layout.parse(text).fields == [Field { name: "a", offset: 0, width: 8 }]
+}
