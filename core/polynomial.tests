@@ -69,3 +69,9 @@ test "the search agrees with trying every value, near the limit" {
 
   expect safe > 100 and inside > 100
 }
+
+test "zeros for the highest powers don't slow the search" {
+  peak = 1 << 31
+  padded = [most - peak * peak, 2 * peak, -1] + List.filled(100_000, 0)
+  expect first_overflow(padded, 0, 2 * peak) is none
+}
