@@ -75,3 +75,30 @@ test "zeros for the highest powers don't slow the search" {
   padded = [most - peak * peak, 2 * peak, -1] + List.filled(100_000, 0)
   expect first_overflow(padded, 0, 2 * peak) is none
 }
+
+// The coefficients of top - (peak - x)^degree, which is flatter at its peak the higher the degree.
+fn flat_peak(top: Int, peak: Int, degree: Int) -> List<Int> {
+  var coefficients: List<Int> = [-1]
+  for _ in 0..degree {
+    by_peak = coefficients.map(c => c * peak) + [0]
+    by_x = [0] + coefficients
+    coefficients = List.filled_by(by_peak.size, power => by_peak[power] - by_x[power])
+  }
+
+  coefficients[0] += top
+  coefficients
+}
+
+// What fails here, if the search is slow, is stet's limit on a test's steps.
+test "a peak at the limit is checked promptly, whatever its degree and padding" {
+  var rng = random.new(1)
+  for degree in 1..=8 {
+    for padding in [0, rng.below(100), rng.below(100_000)] {
+      peak = (1 << (62 / degree)) - rng.below(1 << (62 / degree - 1))
+      var coefficients = flat_peak(most, peak, degree) + List.filled(padding, 0)
+      expect first_overflow(coefficients, 0, peak) is none
+      coefficients[0] += 1
+      expect first_overflow(coefficients, 0, peak) == peak
+    }
+  }
+}
