@@ -70,7 +70,7 @@ On one core, bench/ unpacks and calibrates the demo's seven fields in about 40 n
 ## Where the proofs stop
 - They assume that Stet's own libraries are right, and that memory doesn't run out. The claims about a layout's text split it into lines and words, and look for stray line breaks, with the same calls as the code does.
 - That `unpack` never allocates or frees is checked on this project's own build. It isn't checked again in a program that imports the package, or for JavaScript.
-- Loading is proved to finish, but not to be quick. bench/ times a hard polynomial.
+- Loading is proved to finish, but not to be quick. The slowest kind of field that's known is a parabola whose peak just touches the limit, which takes about 15 ms. bench/ times one.
 - Nothing can check that a layout matches the transmitter, or that a record is read with the layout that filled it.
 
 ## What's only tested
@@ -78,6 +78,7 @@ On one core, bench/ unpacks and calibrates the demo's seven fields in about 40 n
 - The line, the field and the reason that a `SyntaxError` gives.
 - Which problem is reported for a field that has several.
 - The wording of errors.
+- That a polynomial with a peak at the limit is checked promptly.
 
 ## What's checked at run time
 The caller's two mistakes under Calls. That each of them panics is tested.

@@ -39,6 +39,12 @@ pub fn first_overflow(coefficients: [Int], low: Int, high: Int) -> Int? {
     is_safe_at(coefficients, x) or (result is some(first) and first <= x)
   }
 
+  // Zeros for the highest powers can't overflow, and would slow every stretch.
+  terms = coefficients[..(coefficients.find_last_where(c => c != 0) else -1) + 1]
+  prove every x in low..=high { is_safe_at(terms, x) == is_safe_at(coefficients, x) } by {
+    padding_changes_nothing(coefficients, terms.size, x)
+  }
+
   var start = low, end = high
   loop {
     // The stretch from `start` to `end` is the one to clear next, and all below it is safe.
@@ -47,7 +53,7 @@ pub fn first_overflow(coefficients: [Int], low: Int, high: Int) -> Int? {
     decreases (high - start, end - start)
 
     length = i128(end) - start + 1
-    if is_surely_safe(coefficients, Interval { low: start, high: end }) {
+    if is_surely_safe(terms, Interval { low: start, high: end }) {
       if end == high { return none }
       start = end + 1
       end = Int(min(i128(end) + 2 * length, i128(high)))
@@ -56,6 +62,27 @@ pub fn first_overflow(coefficients: [Int], low: Int, high: Int) -> Int? {
       end = Int(i128(start) + length / 2 - 1)
     }
   }
+}
+
+proof fn padding_changes_nothing(coefficients: [Int], count: Int, x: Int) {
+  require 0 <= count <= coefficients.size
+  require every index in count..coefficients.size { coefficients[index] == 0 }
+  claim is_safe_at(coefficients[..count], x) == is_safe_at(coefficients, x)
+
+  prove every index in 0..=coefficients.size {
+    horner(coefficients[..count], x, index) == horner(coefficients, x, index)
+  } by {
+    padding_keeps_step(coefficients, count, x, index)
+  }
+}
+
+proof fn padding_keeps_step(coefficients: [Int], count: Int, x: Int, index: Int) {
+  require 0 <= count <= coefficients.size, index >= 0
+  require every power in count..coefficients.size { coefficients[power] == 0 }
+  decreases coefficients.size - index
+  claim horner(coefficients[..count], x, index) == horner(coefficients, x, index)
+
+  if index < coefficients.size { padding_keeps_step(coefficients, count, x, index + 1) }
 }
 
 data Interval { low: Int, high: Int }
