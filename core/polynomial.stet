@@ -71,18 +71,7 @@ proof fn padding_changes_nothing(coefficients: [Int], count: Int, x: Int) {
 
   prove every index in 0..=coefficients.size {
     horner(coefficients[..count], x, index) == horner(coefficients, x, index)
-  } by {
-    padding_keeps_step(coefficients, count, x, index)
   }
-}
-
-proof fn padding_keeps_step(coefficients: [Int], count: Int, x: Int, index: Int) {
-  require 0 <= count <= coefficients.size, index >= 0
-  require every power in count..coefficients.size { coefficients[power] == 0 }
-  decreases coefficients.size - index
-  claim horner(coefficients[..count], x, index) == horner(coefficients, x, index)
-
-  if index < coefficients.size { padding_keeps_step(coefficients, count, x, index + 1) }
 }
 
 data Interval { low: Int, high: Int }
