@@ -73,6 +73,25 @@ pub fn unpack_into_used(layout: Layout, index: Int, frame: [u8], edit used: Reco
   fresh.raw[index] == used.raw[index] and fresh.values[index] == used.values[index]
 }
 
+// A call's own claims excuse whatever it `require`s. These two make each call with anything that an
+// operator or a radio could supply, so that a new `require` can't turn bad input into a panic.
+pub fn load_anything(text: Str, frame_size: Size, fields: [Field]) {
+  claim never panics
+
+  _ = Layout.parse(text) catch _ {}
+  _ = Layout(frame_size, fields) catch _ {}
+}
+
+pub fn use_with_anything(layout: Layout, name: Str, raw: Int, edit frame: [u8]) {
+  claim never panics
+
+  var record = layout.new_record()
+  layout.unpack(frame, edit record) catch _ {}
+  if layout.index_of(name) is some(index) {
+    layout.pack(index, raw, edit frame) catch _ {}
+  }
+}
+
 // `unpack` is proved to meet `has_value`, which uses Horner's rule as the code does. This checks it
 // against the polynomial as an operator reads it: no whole number is nearer than the reading.
 pub proof fn value_is_nearest(field: Field, raw: Int, value: Int, other: Int) {
