@@ -58,7 +58,7 @@ On one core, bench/ unpacks and calibrates the demo's seven fields in about 40 n
 ## What's proved
 - No frame can make an accepted layout overflow 64 bits at any step. Apart from the two mistakes above, no input makes the package panic, short of running out of memory.
 - `Layout.new` always finishes, and accepts exactly the layouts whose fields have distinct names, lie inside the frame and follow the rules under Layouts. So it never rejects a polynomial that's safe. When it fails, it names the first field at fault, and a problem that this field really has. For an overflow, it gives the lowest raw value that overflows.
-- `Layout.parse` always finishes. A layout that it returns has the frame size and the fields that the text gives, with the same names and numbers, in the same order, and with none dropped or added. It gives a `SyntaxError` exactly when the text can't be read as a frame size and then fields, even if a field is also unsafe. Any other text is accepted or rejected as `Layout.new` would its fields.
+- `Layout.parse` always finishes. A layout that it returns has the frame size and the fields that the text gives, with the same names and numbers, in the same order, and with none dropped or added. It gives a `SyntaxError` exactly when the text can't be read as a frame size and then fields, even if a field is also unsafe. The error has the number of the first line that can't be read, and if the fault is in a field's columns, that field's name. Any other text is accepted or rejected as `Layout.new` would its fields.
 - `index_of` finds the one field that has exactly that name, and returns none only if there's no such field.
 - A new record holds a zero raw count and a zero value for each field.
 - `unpack` accepts exactly the frames of the layout's size. Each raw value is the number that the field's bits stand for, and depends on no other bits.
@@ -75,7 +75,7 @@ On one core, bench/ unpacks and calibrates the demo's seven fields in about 40 n
 
 ## What's only tested
 - That a layout's text is split as an operator would expect, with any mix of spaces, tabs, comments, LF and CR LF, and that no other line break can hide a field.
-- The line, the field and the reason that a `SyntaxError` gives.
+- The reason that a `SyntaxError` gives.
 - Which problem is reported for a field that has several.
 - The wording of errors.
 - That a polynomial with a peak at the limit is checked promptly.

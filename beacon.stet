@@ -6,7 +6,7 @@
 pub module
 
 import ./core/calibration { Calibration, is_rounded }
-import ./core/layout_text { Draft, describes_layout }
+import ./core/layout_text { Draft, describes_layout, is_to_blame }
 import ./core/polynomial { horner, is_safe_at }
 import ./core/slot { Slot, Width, differs_only_in, has_bits, is_in_range }
 
@@ -136,6 +136,8 @@ pub fn Layout.parse(text: Str) -> Layout fails SyntaxError | FieldError {
   // A line that can't be read is reported ahead of any unsafe field.
   claim (fails SyntaxError { .. })
     == every draft: Draft { not describes_layout(lines, draft.frame_size, draft.fields) }
+
+  claim if fails SyntaxError { line_number, name, .. } { is_to_blame(lines, line_number, name) }
 
   // Any other text is accepted or rejected just as `new` would its fields.
   claim every draft: Draft {

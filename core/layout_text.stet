@@ -23,6 +23,8 @@ pub fn parse(text: Str) -> Draft fails SyntaxError {
     every draft: Draft { not describes_layout(lines, draft.frame_size, draft.fields) }
   }
 
+  claim if fails SyntaxError { line_number, name, .. } { is_to_blame(lines, line_number, name) }
+
   var frame_size: Size? = none, fields = List<Field>()
 
   // Some editors begin a file with a byte order mark.
@@ -86,6 +88,10 @@ fn parse_field(line: Str, line_number: Int) -> Field fails SyntaxError {
     every field: Field { not describes_field(line.words_n(5), field) }
   }
 
+  claim if fails SyntaxError { line_number: reported, name, .. } {
+    reported == line_number and name == line.words_n(5).first()
+  }
+
   // The columns are split first, so that a name such as wind_m/s isn't taken for a fraction.
   columns = line.words_n(5)
   parse_columns(columns) catch e {
@@ -138,6 +144,32 @@ pub spec fn describes_layout(lines: [Str], frame_size: Size, fields: [Field]) ->
     and every index, field in fields {
       describes_field(content[index + 1].cut('#').0.words_n(5), field)
     }
+}
+
+// Whether this is the first line that can't be read, and `name` is its field's. A text that says
+// nothing is blamed on line 1.
+pub spec fn is_to_blame(lines: [Str], line_number: Int, name: Text?) -> Bool {
+  if says_nothing(lines) { return line_number == 1 and name is none }
+  if not (1 <= line_number <= lines.size) { return false }
+
+  above = lines[..line_number - 1]
+  line = lines[line_number - 1]
+  words = line.cut('#').0
+  is_first = says_nothing(above)
+  (is_first or any draft: Draft { describes_layout(above, draft.frame_size, draft.fields) })
+    and if has_stray_break(line) {
+      name is none
+    } else if is_first {
+      has_content(line) and name is none and every size: Size { not describes_frame(words, size) }
+    } else {
+      has_content(line)
+        and name == words.words_n(5).first()
+        and every field: Field { not describes_field(words.words_n(5), field) }
+    }
+}
+
+spec fn says_nothing(lines: [Str]) -> Bool {
+  every line in lines { not has_content(line) and not has_stray_break(line) }
 }
 
 spec fn has_content(line: Str) -> Bool { not line.cut('#').0.is_blank() }
