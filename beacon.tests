@@ -243,3 +243,11 @@ test "packing at an index that no field has panics" {
     ..,
   }
 }
+
+test "every message gives the field's name in full" (suffix: Text) {
+  name: Text = "{"long_".repeat(60)}{suffix}"
+  expect "{FieldError { name, problem: :bad_width }}".starts_with("field {name}: ")
+  expect "{RawOutOfRange { name, raw: 1 }}".starts_with("field {name}: ")
+  expect "{SyntaxError { line_number: 1000, name, reason: "why" }}"
+    == "line 1000: field {name}: why"
+}
