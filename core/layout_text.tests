@@ -246,3 +246,9 @@ test "any other line ending is harmless where a line ends anyway" {
   text = "frame 1 byte  # Note{ending}\r\n{ending}\n{ending}# Note\na 0 8 unsigned 0 1\r\r\n"
   expect Layout.parse(text).fields == [Field { name: "a", offset: 0, width: 8 }]
 }
+
+test "a line break can't become part of a name" {
+  ending = each("\u{b}", "\u{85}", "\u{2028}", "\u{2029}")
+  text = "frame 1 byte\n{ending}a 0 8 signed 0 1"
+  expect error_in(text) == "line 2: it has a line break that isn't LF or CR LF"
+}
