@@ -19,7 +19,7 @@
 - If `pack` is given both a frame of the wrong size and a raw value that doesn't fit, it reports the size.
 - Names are compared exactly, so `Leak` and `leak` are two fields. In a layout's text, a name can't contain a space or `#`.
 - A layout's text is read to its end before any field is checked, so a line that can't be read is reported ahead of an unsafe field above it.
-- A layout's text may have Windows line endings and a byte order mark. Any other line break (a lone carriage return, a vertical tab, a form feed, U+0085, U+2028 or U+2029) is a `SyntaxError` if its line has text on both sides of it, even in a comment.
+- A layout's text may have Windows line endings and a byte order mark. Any other line break (a lone carriage return, a vertical tab, a form feed, U+0085, U+2028 or U+2029) is a `SyntaxError`, even in a comment. But carriage returns and form feeds at the start or the end of a line are ignored.
 - A layout with no fields is accepted.
 - Only the first field at fault is reported. If it has several problems, the error gives the first of: a repeated name, its width, its place in the frame, no coefficients, its denominator, an overflow.
 - An overflow error gives the lowest raw value that overflows.

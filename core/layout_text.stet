@@ -1,6 +1,5 @@
 // Reads the text that an operator writes. README.md describes it.
 
-import unicode
 import ../beacon { Field, SyntaxError }
 
 must not panic
@@ -61,9 +60,9 @@ pub fn parse(text: Str) -> Draft fails SyntaxError {
 // the field after it, and to guess that it does could load a field that was commented out.
 const stray_breaks: List<Text> = ["\r", "\u{b}", "\u{c}", "\u{85}", "\u{2028}", "\u{2029}"]
 
-// One at either end of a line doesn't count, since the line means the same either way.
+// A carriage return or a form feed at either end of a line is only a space, and hides nothing.
 fn has_stray_break(line: Str) -> Bool {
-  inside = unicode.trim(line)
+  inside = line.trim()
   stray_breaks.any(stray => inside.contains(stray))
 }
 

@@ -241,10 +241,16 @@ test "any other line ending is refused between two lines, even after a comment" 
   expect error_in(text) == "line 2: it has a line break that isn't LF or CR LF"
 }
 
-test "any other line ending is harmless where a line ends anyway" {
+test "only a carriage return or a form feed may begin or end a line" {
   ending = each(other_line_endings)
-  text = "frame 1 byte  # Note{ending}\r\n{ending}\n{ending}# Note\na 0 8 unsigned 0 1\r\r\n"
-  expect Layout.parse(text).fields == [Field { name: "a", offset: 0, width: 8 }]
+  line = each("# Note{ending}", ending, "{ending}# Note", "{ending}b 0 8 signed 0 1{ending}")
+  text = "frame 1 byte\n{line}\r\na 0 8 unsigned 0 1"
+  if ending is "\r" | "\u{c}" {
+    expect Layout.parse(text).fields.last() == Field { name: "a", offset: 0, width: 8 }
+    expect Layout.parse(text).index_of("b") == if line.contains("b") { some(0) } else { none }
+  } else {
+    expect error_in(text) == "line 2: it has a line break that isn't LF or CR LF"
+  }
 }
 
 test "a line break can't become part of a name" {
