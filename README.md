@@ -51,7 +51,7 @@ The polynomial is worked out as `(c2 * raw + c1) * raw + c0`. Each product and s
 | `layout.unpack(frame, edit record)` | Fills `record.raw` and `record.values` | `WrongFrameSize` |
 | `layout.pack(index, raw, edit frame)` | Writes one field's raw count into a frame | `WrongFrameSize`, `RawOutOfRange` |
 
-A call that fails changes nothing. Two mistakes of the caller's are checked at run time, and panic: a record that was made for a different number of fields, and an index that no field has.
+A call that fails changes nothing. Two mistakes of the caller's are checked at run time, and panic: a record that was made for a different number of fields, and an index that no field has. And `frame_size` is a `Size`, so a number from outside needs `Size.of` first, or a negative one panics in your call of `Layout.new`.
 
 On one core, bench/ unpacks and calibrates the demo's seven fields in about 40 ns.
 
@@ -69,9 +69,9 @@ On one core, bench/ unpacks and calibrates the demo's seven fields in about 40 n
 
 ## Where the proofs stop
 - They assume that Stet's own libraries are right, and that memory doesn't run out. The claims about a layout's text split it into lines and words, and look for stray line breaks, with the same calls as the code does.
-- That `unpack` never allocates or frees is checked on this project's own build. It isn't checked again in a program that imports the package, or for JavaScript.
+- That `unpack` never allocates or frees is checked on this project's own build. To have it checked in your program too, put `claim never allocates` and `claim never frees` on your function that calls `unpack`. A JavaScript build doesn't check them.
 - Loading is proved to finish, but not to be quick. The slowest kind of field that's known is a parabola whose peak just touches the limit, which takes about 15 ms. bench/ times one.
-- Nothing can check that a layout matches the transmitter, or that a record is read with the layout that filled it.
+- Nothing checks that a layout matches the transmitter, or that a record is read with the layout that filled it.
 
 ## What's only tested
 - That a layout's text is split as an operator would expect, with any mix of spaces, tabs, comments, LF and CR LF, and that no other line break can hide a field.
@@ -81,4 +81,4 @@ On one core, bench/ unpacks and calibrates the demo's seven fields in about 40 n
 - That a polynomial with a peak at the limit is checked promptly.
 
 ## What's checked at run time
-The caller's two mistakes under Calls. That each of them panics is tested.
+The caller's two mistakes under Calls. That each of them panics is tested. Stet checks that a frame size is a `Size`, in the caller's code.
