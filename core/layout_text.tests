@@ -258,3 +258,15 @@ test "a line break can't become part of a name" {
   text = "frame 1 byte\n{ending}a 0 8 signed 0 1"
   expect error_in(text) == "line 2: it has a line break that isn't LF or CR LF"
 }
+
+test "a no-break space is part of a name" {
+  layout = Layout.parse("frame 1 byte\n\u{a0}a 0 8 signed 0 1")
+  expect layout.index_of("\u{a0}a") == 0 and layout.index_of("a") is none
+}
+
+test "a single coefficient is a constant, and not a scale" (byte: u8) {
+  layout = Layout.parse("frame 1 byte\na 0 8 unsigned 6600 / 4096")
+  var record = layout.new_record()
+  layout.unpack([byte], edit record)
+  expect record.values == [2]
+}
