@@ -37,7 +37,7 @@ The first line gives the frame's size, and each later line is a field. `#` start
 
 - **Offset and width** count bits. Bit 0 is the most significant bit of the first byte, and a field's most significant bit comes first. Fields may overlap, or leave gaps.
 - **Sign** is `unsigned`, for 1 to 63 bits, or `signed`, for 1 to 64 bits of two's complement.
-- **Coefficients** are decimal integers, from the constant term up, and as many as you need. `5 3 2 / 16` means (5 + 3·raw + 2·raw²) / 16, and `0 1` gives the raw count. The denominator is a power of two up to 2^62, and is 1 if it's left out.
+- **Coefficients** are decimal integers, from the constant term up, and there have to be at least two. `5 3 2 / 16` means (5 + 3·raw + 2·raw²) / 16, `0 1` gives the raw count, and `7 0` is the constant 7. The denominator is a power of two up to 2^62, and is 1 if it's left out.
 
 The polynomial is worked out as `(c2 * raw + c1) * raw + c0`. Each product and sum has to fit a signed 64-bit integer, for every raw value that the width permits. Otherwise you get an error such as `field depth_mm: calibrating the raw value 2097152 would overflow 64 bits`.
 

@@ -28,7 +28,7 @@ pub type Problem =
   | duplicate_name
   | bad_width
   | outside_frame
-  | no_coefficients
+  | too_few_coefficients
   | bad_denominator
   | overflow(Int)
 
@@ -40,7 +40,7 @@ FieldError is Shown {
       :duplicate_name => "an earlier field has the same name"
       :bad_width => "the width must be from 1 to 63 bits, or to 64 if the field is signed"
       :outside_frame => "some of its bits are outside the frame"
-      :no_coefficients => "it needs at least one coefficient"
+      :too_few_coefficients => "it needs at least two coefficients, the constant term first"
       :bad_denominator => "the denominator must be a power of two"
       :overflow(raw) => "calibrating the raw value {raw} would overflow 64 bits"
     }
@@ -68,6 +68,7 @@ pub type Layout {
 } where decoders.size == fields.size
   claim every index, field in @fields { @decoders[index].is_for(field, @frame_size) }
   claim every index in 0..@fields.size { not repeats_name(@fields, index) }
+  claim every field in @fields { field.coefficients.size >= 2 }
 
 // One frame's fields, in the layout's order: their raw counts, and their calibrated values.
 pub type Record { pub readonly raw: List<Int>, pub readonly values: List<Int> }
@@ -282,7 +283,7 @@ spec fn Field.has_problem(self, problem: Problem, frame_size: Size) -> Bool {
     :duplicate_name => false
     :bad_width => @width < 1 or @width > 64 or (@width == 64 and not @is_signed)
     :outside_frame => @offset < 0 or @offset + @width > 8 * frame_size
-    :no_coefficients => @coefficients.size == 0
+    :too_few_coefficients => @coefficients.size < 2
     :bad_denominator => not @denominator.is_power_of_two()
     :overflow(raw) => @first_overflows_at(raw)
   }
@@ -298,7 +299,7 @@ spec fn Field.is_safe(self, frame_size: Size) -> Bool {
   1 <= @width <= (if @is_signed { 64 } else { 63 })
     and 0 <= @offset
     and @offset + @width <= 8 * frame_size
-    and @coefficients.size > 0
+    and @coefficients.size >= 2
     and @denominator.is_power_of_two()
     and every raw: Int {
       if @permits(raw) { is_safe_at(@coefficients, raw) }
@@ -313,7 +314,9 @@ fn Decoder.new(field: Field, frame_size: Size) -> Decoder fails Problem {
   width = Width.of(field.width) else fail :bad_width
   if width == 64 and not field.is_signed { fail :bad_width }
   if not (0 <= field.offset <= 8 * frame_size - width) { fail :outside_frame }
-  if field.coefficients.is_empty() { fail :no_coefficients }
+
+  // One alone is likely to be meant as a scale, but would read the same in every frame.
+  if field.coefficients.size < 2 { fail :too_few_coefficients }
   if not field.denominator.is_power_of_two() { fail :bad_denominator }
 
   slot = Slot(field.offset, width, field.is_signed, frame_size)

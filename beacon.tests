@@ -11,6 +11,12 @@ fn problem_with(field: Field, frame_size: Size = 8) -> Problem? {
   none
 }
 
+// Returns the message that a caller would see, for a frame of one byte with just this field.
+fn error_from_loading(field: Field) -> Text {
+  _ = Layout(1, [field]) catch e { return "{e}" }
+  "no error"
+}
+
 test "a field is found by its name" {
   layout = Layout(2, [level, Field { ..level, name: "flow", offset: 8 }])
   expect layout.index_of("flow") == 1
@@ -38,10 +44,33 @@ test "a field has to be inside the frame" {
 }
 
 test "a calibration needs coefficients and a power of two" {
-  expect problem_with(Field { ..level, coefficients: [] }) == :no_coefficients
+  expect problem_with(Field { ..level, coefficients: [] }) == :too_few_coefficients
   expect problem_with(Field { ..level, denominator: 1 << 62 }) is none
   denominator = each(0, -2, 3, 1000, Int.min_value())
   expect problem_with(Field { ..level, denominator }) == :bad_denominator
+}
+
+test "one coefficient is refused, whatever its value and its denominator" (
+  coefficient: Int,
+  denominator: Int,
+) {
+  field = Field { ..level, coefficients: [coefficient], denominator }
+  expect problem_with(field) == :too_few_coefficients
+}
+
+const leak = Field { name: "leak", offset: 0, width: 1 }
+
+test "a flag with one coefficient or none is refused" {
+  too_few: List<List<Int>> = [[1], [0], []]
+  expect error_from_loading(Field { ..leak, coefficients: each(too_few) })
+    == "field leak: it needs at least two coefficients, the constant term first"
+}
+
+test "a constant is written with a zero after it" {
+  layout = Layout(1, [Field { ..leak, coefficients: [7, 0] }])
+  var record = layout.new_record()
+  layout.unpack([each(0x00, 0xff)], edit record)
+  expect record.values == [7]
 }
 
 test "every raw value that the width permits has to be safe" {
@@ -83,7 +112,9 @@ test "a field with several problems is reported for just the first" {
   field.width = 8
   expect problem_with(field) == :outside_frame
   field.offset = 0
-  expect problem_with(field) == :no_coefficients
+  expect problem_with(field) == :too_few_coefficients
+  field.coefficients = [1]
+  expect problem_with(field) == :too_few_coefficients
   field.coefficients = [0, 1 << 62]
   expect problem_with(field) == :bad_denominator
   field.denominator = 4
@@ -146,7 +177,7 @@ fn random_field(edit rng: random.Rng, name: Str, frame_size: Size) -> Field {
     offset: rng.below(8 * frame_size - width + 1),
     width,
     is_signed: width == 64 or rng.below(2) == 0,
-    coefficients: List.filled_by(1 + rng.below(5), power => {
+    coefficients: List.filled_by(2 + rng.below(4), power => {
       (rng.below(1 << 62) - (1 << 61)) >> min(power * width + rng.below(8), 61)
     }),
     denominator: 1 << rng.below(63),

@@ -84,7 +84,7 @@ test "a field that's read is still checked" {
   (line, reason) = each(
     ("a 0 0 signed 0 1", "the width must be from 1 to 63 bits, or to 64 if the field is signed"),
     ("a 1 32 signed 0 1", "some of its bits are outside the frame"),
-    ("a 0 8 signed / 4", "it needs at least one coefficient"),
+    ("a 0 8 signed / 4", "it needs at least two coefficients, the constant term first"),
     ("a 0 8 signed 0 1 / 10", "the denominator must be a power of two"),
     ("a 0 32 unsigned 0 0 1", "calibrating the raw value 3037000500 would overflow 64 bits"),
     ("a 0 1 signed 0 1\na 1 1 signed 0 1", "an earlier field has the same name"),
@@ -152,7 +152,7 @@ fn random_field(edit rng: random.Rng, number: Int) -> Field {
     offset: rng.below(121),
     width: 1 + rng.below(8),
     is_signed: rng.below(2) == 0,
-    coefficients: List.filled_by(1 + rng.below(6), _ => rng.below(2001) - 1000),
+    coefficients: List.filled_by(2 + rng.below(5), _ => rng.below(2001) - 1000),
     denominator: if rng.below(2) == 0 { 1 } else { 1 << rng.below(63) },
   }
 }
@@ -264,9 +264,19 @@ test "a no-break space is part of a name" {
   expect layout.index_of("\u{a0}a") == 0 and layout.index_of("a") is none
 }
 
-test "a single coefficient is a constant, and not a scale" (byte: u8) {
-  layout = Layout.parse("frame 1 byte\na 0 8 unsigned 6600 / 4096")
+test "a scale is refused without its constant term" {
+  expect error_in("frame 2 bytes\nbattery_mv 0 12 unsigned 6600 / 4096")
+    == "field battery_mv: it needs at least two coefficients, the constant term first"
+
+  layout = Layout.parse("frame 2 bytes\nbattery_mv 0 12 unsigned 0 6600 / 4096")
   var record = layout.new_record()
-  layout.unpack([byte], edit record)
-  expect record.values == [2]
+  layout.unpack([0x80, 0x00], edit record)
+  expect record.raw == [2048] and record.values == [3300]
+}
+
+test "a single coefficient is reported after the field's place, and ahead of its denominator" {
+  line = "a 0 12 unsigned 5 / 3"
+  expect error_in("frame 1 byte\n{line}") == "field a: some of its bits are outside the frame"
+  expect error_in("frame 2 bytes\n{line}")
+    == "field a: it needs at least two coefficients, the constant term first"
 }
