@@ -35,6 +35,7 @@ demo/ has a longer example, which `stet run demo/main.stet` builds and runs.
 ## Layouts
 The first line gives the frame's size, and each later line is a field. `#` starts a comment. Lines end with LF or CR LF.
 
+- **Names** have to be distinct, and can't have any of these invisible characters: U+0000 to U+001F, U+007F to U+00A0, U+00AD, U+2000 to U+200F, U+2028 to U+202F, U+205F to U+206F, U+3000 and U+FEFF. Nothing beyond that list is caught, such as two letters that look alike.
 - **Offset and width** count bits. Bit 0 is the most significant bit of the first byte, and a field's most significant bit comes first. Fields may overlap, or leave gaps.
 - **Sign** is `unsigned`, for 1 to 63 bits, or `signed`, for 1 to 64 bits of two's complement.
 - **Coefficients** are decimal integers, from the constant term up, and there have to be at least two. `5 3 2 / 16` means (5 + 3·raw + 2·raw²) / 16, `0 1` gives the raw count, and `7 0` is the constant 7. The denominator is a power of two up to 2^62, and is 1 if it's left out.
@@ -57,7 +58,8 @@ On one core, bench/ unpacks and calibrates the demo's seven fields in about 40 n
 
 ## What's proved
 - No frame can make an accepted layout overflow 64 bits at any step. Apart from the two mistakes above, no input makes the package panic, short of running out of memory.
-- `Layout.new` always finishes, and accepts exactly the layouts whose fields have distinct names, lie inside the frame and follow the rules under Layouts. So it never rejects a polynomial that's safe. When it fails, it names the first field at fault, and a problem that this field really has. For an overflow, it gives the lowest raw value that overflows.
+- No accepted layout, however it was loaded, has a field with fewer than two coefficients, or a name with one of the listed invisible characters.
+- `Layout.new` always finishes, and accepts exactly the layouts whose fields have distinct names, lie inside the frame and follow the rules under Layouts. So it never rejects a safe polynomial that has two coefficients or more. When it fails, it names the first field at fault, and a problem that this field really has. If its name has invisible characters, it gives the first of them, ahead of any other problem. For an overflow, it gives the lowest raw value that overflows.
 - `Layout.parse` always finishes. A layout that it returns has the frame size and the fields that the text gives, with the same names and numbers, in the same order, and with none dropped or added. It gives a `SyntaxError` exactly when the text can't be read as a frame size and then fields, even if a field is also unsafe. The error has the number of the first line that can't be read, and if the fault is in a field's columns, that field's name. Any other text is accepted or rejected as `Layout.new` would its fields.
 - `index_of` finds the one field that has exactly that name, and returns none only if there's no such field.
 - A new record holds a zero raw count and a zero value for each field.
@@ -76,7 +78,7 @@ On one core, bench/ unpacks and calibrates the demo's seven fields in about 40 n
 ## What's only tested
 - That a layout's text is split as an operator would expect, with any mix of spaces, tabs, comments, LF and CR LF, and that no other line break can hide a field.
 - The reason that a `SyntaxError` gives.
-- Which problem is reported for a field that has several.
+- Which problem is reported for a field that has several, if its name isn't at fault.
 - The wording of errors.
 - That a polynomial with a peak at the limit is checked promptly.
 

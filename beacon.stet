@@ -7,6 +7,7 @@ pub module
 
 import ./core/calibration { Calibration, is_rounded }
 import ./core/layout_text { Draft, describes_layout, is_to_blame }
+import ./core/names { first_invisible, is_first_invisible, is_visible }
 import ./core/polynomial { horner, is_safe_at }
 import ./core/slot { Slot, Width, differs_only_in, has_bits, is_in_range }
 
@@ -23,8 +24,10 @@ pub data Field {
   denominator: Int = 1,
 }
 
-// `overflow` has the lowest raw value that can't be calibrated.
+// `invisible_character` has the first one in the field's name, and `overflow` has the lowest raw
+// value that can't be calibrated.
 pub type Problem =
+  | invisible_character(Char)
   | duplicate_name
   | bad_width
   | outside_frame
@@ -37,6 +40,8 @@ pub data FieldError { name: Text, problem: Problem }
 FieldError is Shown {
   fn text(self) -> Text {
     reason = match @problem {
+      :invisible_character(char) =>
+        "its name has the invisible character U+{Int(char).hex(4).upper_ascii()}"
       :duplicate_name => "an earlier field has the same name"
       :bad_width => "the width must be from 1 to 63 bits, or to 64 if the field is signed"
       :outside_frame => "some of its bits are outside the frame"
@@ -68,7 +73,7 @@ pub type Layout {
 } where decoders.size == fields.size
   claim every index, field in @fields { @decoders[index].is_for(field, @frame_size) }
   claim every index in 0..@fields.size { not repeats_name(@fields, index) }
-  claim every field in @fields { field.coefficients.size >= 2 }
+  claim every field in @fields { field.coefficients.size >= 2 and is_visible(field.name) }
 
 // One frame's fields, in the layout's order: their raw counts, and their calibrated values.
 pub type Record { pub readonly raw: List<Int>, pub readonly values: List<Int> }
@@ -108,6 +113,10 @@ pub fn Layout.new(frame_size: Size, fields: [Field]) -> Layout fails FieldError 
 
     invariant every name: Text {
       names.has(name) == any done in 0..index { fields[done].name == name }
+    }
+
+    if first_invisible(field.name) is some(char) {
+      fail FieldError { name: field.name, problem: :invisible_character(char) }
     }
 
     if names.has(field.name) {
@@ -255,7 +264,10 @@ pub spec fn Field.has_value(self, raw: Int, value: Int) -> Bool {
 }
 
 spec fn is_acceptable(fields: [Field], index: Int, frame_size: Size) -> Bool {
-  0 <= index < fields.size and fields[index].is_safe(frame_size) and not repeats_name(fields, index)
+  0 <= index < fields.size
+    and is_visible(fields[index].name)
+    and not repeats_name(fields, index)
+    and fields[index].is_safe(frame_size)
 }
 
 spec fn repeats_name(fields: [Field], index: Int) -> Bool {
@@ -268,7 +280,9 @@ spec fn is_first_fault(fields: [Field], frame_size: Size, name: Str, problem: Pr
   any index, field in fields {
     field.name == name
       and not is_acceptable(fields, index, frame_size)
-      and (if repeats_name(fields, index) {
+      and (if not is_visible(field.name) {
+        problem is :invisible_character(char) and is_first_invisible(field.name, char)
+      } else if repeats_name(fields, index) {
         problem == :duplicate_name
       } else {
         field.has_problem(problem, frame_size)
@@ -277,10 +291,10 @@ spec fn is_first_fault(fields: [Field], frame_size: Size, name: Str, problem: Pr
   }
 }
 
-// Whether this is true of the field by itself, without looking at the others.
+// Whether this is true of the field by itself, without looking at its name or at the others.
 spec fn Field.has_problem(self, problem: Problem, frame_size: Size) -> Bool {
   match problem {
-    :duplicate_name => false
+    :invisible_character(_) | :duplicate_name => false
     :bad_width => @width < 1 or @width > 64 or (@width == 64 and not @is_signed)
     :outside_frame => @offset < 0 or @offset + @width > 8 * frame_size
     :too_few_coefficients => @coefficients.size < 2

@@ -30,6 +30,70 @@ test "a name has to match in full, and in case" {
   expect layout.index_of(each("", "te", "temp_", "temp ", "TEMP", "temp_max_2")) is none
 }
 
+fn error_for_name(name: Str) -> Text { error_from_loading(Field { ..level, name }) }
+
+test "a name may have a space, an accent or another script" {
+  name = each("water temp", "a\u{a1}", "a\u{2010}b", "a\u{2030}", "marée", "水温", "🌊", "")
+  expect Layout(1, [Field { ..level, name }]).index_of(name) == 0
+}
+
+test "an invisible character is refused anywhere in a name, and given in four capital digits" {
+  (char, digits) = each(
+    ("\u{0}", "0000"),
+    ("\t", "0009"),
+    ("\u{a0}", "00A0"),
+    ("\u{200b}", "200B"),
+    ("\u{feff}", "FEFF"),
+  )
+
+  name: Text = each(char, "{char}a", "a{char}b", "水{char}", "{"long_".repeat(60)}{char}")
+  expect error_for_name(name) == "field {name}: its name has the invisible character U+{digits}"
+}
+
+test "of all characters, just the listed ones are refused" {
+  var refused = List<Int>()
+  for code in 0..=0x10ffff {
+    char = Char.of(u32(code)) else continue
+    if problem_with(Field { ..level, name: "a{char}b" }) is some(problem) {
+      expect problem == :invisible_character(char)
+      refused.push(code)
+    }
+  }
+
+  var listed = List<Int>()
+  for (first, last) in [
+    (0x0000, 0x001f),
+    (0x007f, 0x00a0),
+    (0x00ad, 0x00ad),
+    (0x2000, 0x200f),
+    (0x2028, 0x202f),
+    (0x205f, 0x206f),
+    (0x3000, 0x3000),
+    (0xfeff, 0xfeff),
+  ] {
+    for code in first..=last { listed.push(code) }
+  }
+
+  expect refused == listed
+}
+
+test "the first invisible character is reported, ahead of the field's other problems" {
+  name = "depth\u{200b}\u{ad}"
+  expect error_from_loading(Field { ..level, name, width: 0 })
+    == "field {name}: its name has the invisible character U+200B"
+
+  field = Field { name, offset: -1, width: 0, coefficients: [1], denominator: 3 }
+  expect Layout(1, [field, field]) fails FieldError {
+    name,
+    problem: :invisible_character('\u{200b}'),
+  }
+}
+
+test "an invisible character isn't reported ahead of an earlier field's problem" {
+  fields = [Field { ..level, width: 0 }, Field { ..level, name: "\u{a0}flow" }]
+  expect Layout(1, fields) fails FieldError { name: "level", problem: :bad_width }
+}
+
 test "a width has to fit a signed 64-bit integer" {
   expect problem_with(Field { ..level, width: each(1, 63) }) is none
   expect problem_with(Field { ..level, width: 64, is_signed: true }) is none
