@@ -229,7 +229,7 @@ pub fn Layout.pack(self, index: Int, raw: Int, edit frame: [u8])
 
   claim if fails RawOutOfRange { name, raw: refused } { name == field.name and refused == raw }
   claim if succeeds {
-    field.has_raw(frame, raw) and differs_only_in(old frame, frame, field.offset, field.width)
+    field.has_raw(frame, raw) and differs_only_in(old frame, frame, :big, field.offset, field.width)
   }
 
   @check_size(frame)
@@ -255,7 +255,7 @@ pub spec fn Field.permits(self, raw: Int) -> Bool {
 
 // Whether `raw` is the number that the field's bits stand for in this frame.
 pub spec fn Field.has_raw(self, frame: [u8], raw: Int) -> Bool {
-  @permits(raw) and has_bits(frame, @offset, @width, raw)
+  @permits(raw) and has_bits(frame, :big, @offset, @width, raw)
 }
 
 // Whether `value` is the polynomial's exact value at `raw`, rounded half away from zero.
@@ -333,7 +333,7 @@ fn Decoder.new(field: Field, frame_size: Size) -> Decoder fails Problem {
   if field.coefficients.size < 2 { fail :too_few_coefficients }
   if not field.denominator.is_power_of_two() { fail :bad_denominator }
 
-  slot = Slot(field.offset, width, field.is_signed, frame_size)
+  slot = Slot(:big, field.offset, width, field.is_signed, frame_size)
   calibration = Calibration(
     field.coefficients,
     field.denominator,
@@ -347,7 +347,8 @@ fn Decoder.new(field: Field, frame_size: Size) -> Decoder fails Problem {
 }
 
 spec fn Decoder.is_for(self, field: Field, frame_size: Size) -> Bool {
-  @slot.offset() == field.offset
+  @slot.order == :big
+    and @slot.offset() == field.offset
     and @slot.width == field.width
     and @slot.is_signed == field.is_signed
     and field.offset + field.width <= 8 * frame_size

@@ -263,7 +263,7 @@ test "random layouts unpack as the plain version does" {
     for frame in [noise, noise.map(byte => ~byte), List.filled(size, u8(0xff))] {
       layout.unpack(frame, edit record)
       for index, field in fields {
-        raw = plain.read(frame, field.offset, field.width, field.is_signed)
+        raw = plain.read(frame, :big, field.offset, field.width, field.is_signed)
         numerator = plain.evaluate(field.coefficients, raw) else panic("{field} overflows")
         expect record.raw[index] == raw
         expect record.values[index] == plain.round(numerator, field.denominator)

@@ -1,27 +1,44 @@
 // Reads and writes the bits of one field in a frame.
 //
-// Bit 0 is the most significant bit of the frame's first byte. A field's most significant bit comes
-// first, and a signed field is in two's complement.
+// A position in the frame is counted in the field's own order, and a signed field is in two's
+// complement.
 
-import cursor/bits { bit_at, word_matches }
+import cursor/bits { word_matches }
+import cursor/low_bits
 
 must not panic
+
+// In `big` order, bit 0 is the most significant bit of the frame's first byte, and a field's most
+// significant bit comes first. In `little` order, both are the least significant.
+pub type Order = big | little
 
 pub type Width = Int where 1 <= it <= 64
 type Skip = Int where 0 <= it < 64
 
 // Where a field's bits are, and how they make a number. The field begins `skip` bits into the
 // eight bytes at `window`, which are read with a single load.
-pub type Slot { window: Size, skip: Skip, pub readonly width: Width, pub readonly is_signed: Bool }
-  where is_signed or width < 64
+pub type Slot {
+  window: Size,
+  skip: Skip,
+  pub readonly width: Width,
+  pub readonly is_signed: Bool,
+  pub readonly order: Order,
+} where is_signed or width < 64
 
-pub fn Slot.new(offset: Int, width: Width, is_signed: Bool, frame_size: Size) -> Slot {
+pub fn Slot.new(
+  order: Order,
+  offset: Int,
+  width: Width,
+  is_signed: Bool,
+  frame_size: Size,
+) -> Slot {
   require 0 <= offset <= 8 * frame_size - width, is_signed or width < 64
   claim result.offset() == offset and result.width == width and result.is_signed == is_signed
+  claim result.order == order
 
   // A load that would cross the frame's end is slower, so the last fields share its last 8 bytes.
   window = min(offset / 8, max(frame_size - 8, 0))
-  Slot { window, skip: offset - 8 * window, width, is_signed }
+  Slot { window, skip: offset - 8 * window, width, is_signed, order }
 }
 
 pub fn Slot.offset(self) -> Int { 8 * @window + @skip }
@@ -43,49 +60,79 @@ pub spec fn is_in_range(raw: Int, width: Width, is_signed: Bool) -> Bool {
   if is_signed { -(1 << (width - 1)) <= raw < 1 << (width - 1) } else { 0 <= raw < 1 << width }
 }
 
+pub spec fn bit_at(frame: [u8], order: Order, position: Int) -> Int {
+  match order {
+    :big => bits.bit_at(frame, position)
+    :little => low_bits.bit_at(frame, position)
+  }
+}
+
+// Which bit of a number, counting from its least significant, is `i` bits into its field.
+spec fn place_of(order: Order, width: Int, i: Int) -> Int {
+  match order {
+    :big => width - 1 - i
+    :little => i
+  }
+}
+
 // Whether the `width` bits at `offset` are the lowest bits of `raw`. Only one number that's in
 // range has those bits.
-pub spec fn has_bits(frame: [u8], offset: Int, width: Int, raw: Int) -> Bool {
+pub spec fn has_bits(frame: [u8], order: Order, offset: Int, width: Int, raw: Int) -> Bool {
   every i in 0..width {
-    bit_at(frame, offset + i) == Int(has_bit(u64.wrap(raw), width - 1 - i))
+    bit_at(frame, order, offset + i) == Int(has_bit(u64.wrap(raw), place_of(order, width, i)))
   }
 }
 
 // Whether two frames are the same, apart from the `width` bits at `offset`.
-pub spec fn differs_only_in(before: [u8], after: [u8], offset: Int, width: Int) -> Bool {
+pub spec fn differs_only_in(
+  before: [u8],
+  after: [u8],
+  order: Order,
+  offset: Int,
+  width: Int,
+) -> Bool {
   after.size == before.size and every position in 0..8 * before.size {
-    offset <= position < offset + width or bit_at(after, position) == bit_at(before, position)
+    offset <= position < offset + width
+      or bit_at(after, order, position) == bit_at(before, order, position)
   }
 }
 
 pub inline fn Slot.read(self, frame: [u8]) -> Int {
   claim is_in_range(result, @width, @is_signed)
-  claim has_bits(frame, @offset(), @width, result)
+  claim has_bits(frame, @order, @offset(), @width, result)
 
-  top_bits(@load(frame), @width, @is_signed)
+  word = match @order {
+    :big => @load_big(frame)
+    :little => @load_little(frame)
+  }
+
+  top_bits(word, @width, @is_signed)
 }
 
 // Only simulators and tests pack frames, so this goes one bit at a time.
 pub fn Slot.write(self, raw: Int, edit frame: [u8]) {
   require @offset() + @width <= 8 * frame.size
-  claim has_bits(frame, @offset(), @width, raw)
-  claim differs_only_in(old frame, frame, @offset(), @width)
+  claim has_bits(frame, @order, @offset(), @width, raw)
+  claim differs_only_in(old frame, frame, @order, @offset(), @width)
 
   for i in 0..@width {
     invariant every k in 0..i {
-      bit_at(frame, @offset() + k) == Int(has_bit(u64.wrap(raw), @width - 1 - k))
+      bit_at(frame, @order, @offset() + k)
+        == Int(has_bit(u64.wrap(raw), place_of(@order, @width, k)))
     }
 
-    set_bit(edit frame, @offset() + i, (u64.wrap(raw) >> (@width - 1 - i)) & 1 == 1)
+    place = if @order == :big { @width - 1 - i } else { i }
+    set_bit(edit frame, @order, @offset() + i, (u64.wrap(raw) >> place) & 1 == 1)
   }
 }
 
-fn set_bit(edit frame: [u8], position: Int, is_set: Bool) {
+fn set_bit(edit frame: [u8], order: Order, position: Int, is_set: Bool) {
   require 0 <= position < 8 * frame.size
-  claim bit_at(frame, position) == Int(is_set)
-  claim differs_only_in(old frame, frame, position, 1)
+  claim bit_at(frame, order, position) == Int(is_set)
+  claim differs_only_in(old frame, frame, order, position, 1)
 
-  frame[position / 8] = with_bit(frame[position / 8], 7 - position % 8, is_set)
+  place = if order == :big { 7 - position % 8 } else { position % 8 }
+  frame[position / 8] = with_bit(frame[position / 8], place, is_set)
 }
 
 fn with_bit(byte: u8, place: Int, is_set: Bool) -> u8 {
@@ -98,8 +145,8 @@ fn with_bit(byte: u8, place: Int, is_set: Bool) -> u8 {
   if is_set { byte | mask } else { byte & ~mask }
 }
 
-// Returns a word that begins with the field's bits.
-inline fn Slot.load(self, frame: [u8]) -> u64 {
+// Returns a word whose top bits are those of a `big` field.
+inline fn Slot.load_big(self, frame: [u8]) -> u64 {
   claim word_matches(result, frame, @offset(), @width)
 
   first = bits.peek_at(frame, 8 * @window)
@@ -108,6 +155,20 @@ inline fn Slot.load(self, frame: [u8]) -> u64 {
 
   // A field of more than 57 bits can reach into a ninth byte.
   join(first, bits.peek_at(frame, 8 * @window + 64), @skip)
+}
+
+// Returns a word whose top bits are those of a `little` field.
+inline fn Slot.load_little(self, frame: [u8]) -> u64 {
+  claim every i in 0..@width {
+    Int(has_bit(result, 64 - @width + i)) == low_bits.bit_at(frame, @offset() + i)
+  }
+
+  first = low_bits.peek_at(frame, 8 * @window)
+  end = @skip + @width
+  if end <= 64 { return first <<% (64 - end) }
+
+  // The ninth byte has the field's most significant bits.
+  join(low_bits.peek_at(frame, 8 * @window + 64), first, 128 - end)
 }
 
 // Returns the 64 bits that begin `skip` bits into two words.

@@ -3,17 +3,27 @@ import ../tests/plain
 
 test "fields, worked by hand" {
   frame: [u8; 3] = [0b1010_1111, 0b0000_0001, 0b1000_0000]
-  expect Slot(0, 1, false, 3).read(frame) == 1
-  expect Slot(0, 1, true, 3).read(frame) == -1
-  expect Slot(0, 4, false, 3).read(frame) == 10
-  expect Slot(0, 4, true, 3).read(frame) == -6
-  expect Slot(4, 12, false, 3).read(frame) == 0xf01
-  expect Slot(15, 9, true, 3).read(frame) == -128
+  expect Slot(:big, 0, 1, false, 3).read(frame) == 1
+  expect Slot(:big, 0, 1, true, 3).read(frame) == -1
+  expect Slot(:big, 0, 4, false, 3).read(frame) == 10
+  expect Slot(:big, 0, 4, true, 3).read(frame) == -6
+  expect Slot(:big, 4, 12, false, 3).read(frame) == 0xf01
+  expect Slot(:big, 15, 9, true, 3).read(frame) == -128
+}
+
+test "little fields, worked by hand" {
+  frame: [u8; 3] = [0b1010_1110, 0b1000_0001, 0b1000_0000]
+  expect Slot(:little, 0, 1, false, 3).read(frame) == 0
+  expect Slot(:little, 1, 1, true, 3).read(frame) == -1
+  expect Slot(:little, 0, 4, false, 3).read(frame) == 14
+  expect Slot(:little, 0, 4, true, 3).read(frame) == -2
+  expect Slot(:little, 4, 12, false, 3).read(frame) == 0x81a
+  expect Slot(:little, 15, 9, true, 3).read(frame) == -255
 }
 
 test "the ranges of the narrowest and widest fields" {
   range = [(1, false), (1, true), (12, false), (12, true), (63, false), (64, true)]
-    .map(((width, is_signed)) => Slot(0, width, is_signed, 8))
+    .map(((width, is_signed)) => Slot(:big, 0, width, is_signed, 8))
     .map(slot => (slot.min_raw(), slot.max_raw()))
 
   expect range == [
@@ -27,11 +37,11 @@ test "the ranges of the narrowest and widest fields" {
 }
 
 // Calls visit with every field that fits in a frame of this size.
-fn every_slot(frame_size: Size, visit: fn(Int, Slot)) {
+fn every_slot(order: Order, frame_size: Size, visit: fn(Int, Slot)) {
   for width in 1..=64 {
     for offset in 0..=8 * frame_size - width {
-      visit(offset, Slot(offset, width, true, frame_size))
-      if width < 64 { visit(offset, Slot(offset, width, false, frame_size)) }
+      visit(offset, Slot(order, offset, width, true, frame_size))
+      if width < 64 { visit(offset, Slot(order, offset, width, false, frame_size)) }
     }
   }
 }
@@ -42,11 +52,12 @@ fn noise(size: Size, seed: Int) -> List<u8> {
 }
 
 test "every offset and width reads what the plain version does" {
+  order = each(Order.all)
   for size in [1, 2, 3, 4, 5, 6, 7, 8, 9, 10, 17] {
     frame = noise(size, size)
     for sample in [frame, frame.map(byte => ~byte)] {
-      every_slot(size, (offset, slot) => {
-        expect slot.read(sample) == plain.read(sample, offset, slot.width, slot.is_signed)
+      every_slot(order, size, (offset, slot) => {
+        expect slot.read(sample) == plain.read(sample, order, offset, slot.width, slot.is_signed)
       })
     }
   }
@@ -54,20 +65,29 @@ test "every offset and width reads what the plain version does" {
 
 test "writing, worked by hand" {
   var frame: [u8; 3] = [0xff, 0x00, 0xff]
-  Slot(4, 16, false, 3).write(0x1234, edit frame)
+  Slot(:big, 4, 16, false, 3).write(0x1234, edit frame)
   expect frame == [0xf1, 0x23, 0x4f]
-  Slot(0, 4, true, 3).write(-6, edit frame)
+  Slot(:big, 0, 4, true, 3).write(-6, edit frame)
   expect frame == [0xa1, 0x23, 0x4f]
 }
 
+test "writing little fields, worked by hand" {
+  var frame: [u8; 3] = [0xff, 0x00, 0xff]
+  Slot(:little, 4, 16, false, 3).write(0x1234, edit frame)
+  expect frame == [0x4f, 0x23, 0xf1]
+  Slot(:little, 0, 4, true, 3).write(-6, edit frame)
+  expect frame == [0x4a, 0x23, 0xf1]
+}
+
 test "writing what was read restores the field's bits, and no others" {
+  order = each(Order.all)
   original = noise(10, 1)
-  every_slot(original.size, (offset, slot) => {
+  every_slot(order, original.size, (offset, slot) => {
     // Every bit starts out wrong.
     var frame = original.map(byte => ~byte)
     slot.write(slot.read(original), edit frame)
     for position in 0..8 * frame.size {
-      is_restored = plain.bit(frame, position) == plain.bit(original, position)
+      is_restored = plain.bit(frame, order, position) == plain.bit(original, order, position)
       expect is_restored == (offset <= position < offset + slot.width)
     }
   })

@@ -1,11 +1,30 @@
 // Slow and obvious versions of what the package does, which share no code with it.
 
-pub fn bit(frame: [u8], position: Int) -> Int { Int(frame[position / 8] >> (7 - position % 8)) % 2 }
+import ../core/slot { Order }
 
-pub fn read(frame: [u8], offset: Int, width: Int, is_signed: Bool) -> Int {
-  // In two's complement, the first bit has a negative weight.
-  var raw = if is_signed { -bit(frame, offset) } else { bit(frame, offset) }
-  for position in offset + 1..offset + width { raw = 2 * raw + bit(frame, position) }
+// Returns the byte that has the bit at this position, and the bit's weight in that byte.
+pub fn locate(order: Order, position: Int) -> (Int, Int) {
+  weights = if order == :big {
+    [128, 64, 32, 16, 8, 4, 2, 1]
+  } else {
+    [1, 2, 4, 8, 16, 32, 64, 128]
+  }
+
+  (position / 8, weights[position % 8])
+}
+
+pub fn bit(frame: [u8], order: Order, position: Int) -> Int {
+  (byte, weight) = locate(order, position)
+  Int(frame[byte]) / weight % 2
+}
+
+pub fn read(frame: [u8], order: Order, offset: Int, width: Int, is_signed: Bool) -> Int {
+  var digits = List.filled_by(width, i => bit(frame, order, offset + i))
+  if order == :little { digits.reverse() }
+
+  // In two's complement, the most significant bit has a negative weight.
+  var raw = if is_signed { -digits[0] } else { digits[0] }
+  for digit in digits[1..] { raw = 2 * raw + digit }
   raw
 }
 
