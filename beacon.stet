@@ -1,7 +1,6 @@
 // Unpacks bit-packed telemetry frames into preallocated records, and calibrates their fields.
 //
-// Bit 0 is the most significant bit of a frame's first byte. A field's most significant bit comes
-// first, and a signed field is in two's complement.
+// Each field has its own order, and a signed field is in two's complement.
 
 pub module
 
@@ -13,13 +12,19 @@ import ./core/slot { Slot, Width, differs_only_in, has_bits, is_in_range }
 
 must not panic
 
-// A field as an operator describes it. `offset` and `width` count bits. With the coefficients
-// `[c0, c1, c2]`, its value is `(c0 + c1 * raw + c2 * raw * raw) / denominator`.
+// In `:big` order, bit 0 is the most significant bit of a frame's first byte, and a field's most
+// significant bit comes first. In `:little` order, both are the least significant.
+pub type Order = slot.Order
+
+// A field as an operator describes it. `offset` and `width` count bits, in the field's own order.
+// With the coefficients `[c0, c1, c2]`, its value is
+// `(c0 + c1 * raw + c2 * raw * raw) / denominator`.
 pub data Field {
   name: Text,
   offset: Int,
   width: Int,
   is_signed: Bool = false,
+  order: Order = :big,
   coefficients: List<Int> = [0, 1],
   denominator: Int = 1,
 }
@@ -229,7 +234,8 @@ pub fn Layout.pack(self, index: Int, raw: Int, edit frame: [u8])
 
   claim if fails RawOutOfRange { name, raw: refused } { name == field.name and refused == raw }
   claim if succeeds {
-    field.has_raw(frame, raw) and differs_only_in(old frame, frame, :big, field.offset, field.width)
+    field.has_raw(frame, raw)
+      and differs_only_in(old frame, frame, field.order, field.offset, field.width)
   }
 
   @check_size(frame)
@@ -255,7 +261,7 @@ pub spec fn Field.permits(self, raw: Int) -> Bool {
 
 // Whether `raw` is the number that the field's bits stand for in this frame.
 pub spec fn Field.has_raw(self, frame: [u8], raw: Int) -> Bool {
-  @permits(raw) and has_bits(frame, :big, @offset, @width, raw)
+  @permits(raw) and has_bits(frame, @order, @offset, @width, raw)
 }
 
 // Whether `value` is the polynomial's exact value at `raw`, rounded half away from zero.
@@ -333,7 +339,7 @@ fn Decoder.new(field: Field, frame_size: Size) -> Decoder fails Problem {
   if field.coefficients.size < 2 { fail :too_few_coefficients }
   if not field.denominator.is_power_of_two() { fail :bad_denominator }
 
-  slot = Slot(:big, field.offset, width, field.is_signed, frame_size)
+  slot = Slot(field.order, field.offset, width, field.is_signed, frame_size)
   calibration = Calibration(
     field.coefficients,
     field.denominator,
@@ -347,7 +353,7 @@ fn Decoder.new(field: Field, frame_size: Size) -> Decoder fails Problem {
 }
 
 spec fn Decoder.is_for(self, field: Field, frame_size: Size) -> Bool {
-  @slot.order == :big
+  @slot.order == field.order
     and @slot.offset() == field.offset
     and @slot.width == field.width
     and @slot.is_signed == field.is_signed

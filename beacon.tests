@@ -95,16 +95,18 @@ test "an invisible character isn't reported ahead of an earlier field's problem"
 }
 
 test "a width has to fit a signed 64-bit integer" {
-  expect problem_with(Field { ..level, width: each(1, 63) }) is none
-  expect problem_with(Field { ..level, width: 64, is_signed: true }) is none
-  expect problem_with(Field { ..level, width: each(-1, 0, 64, Int.max_value()) }) == :bad_width
-  expect problem_with(Field { ..level, width: 65, is_signed: true }, 9) == :bad_width
+  field = Field { ..level, order: each(Order.all) }
+  expect problem_with(Field { ..field, width: each(1, 63) }) is none
+  expect problem_with(Field { ..field, width: 64, is_signed: true }) is none
+  expect problem_with(Field { ..field, width: each(-1, 0, 64, Int.max_value()) }) == :bad_width
+  expect problem_with(Field { ..field, width: 65, is_signed: true }, 9) == :bad_width
 }
 
 test "a field has to be inside the frame" {
-  expect problem_with(Field { ..level, offset: 56 }) is none
-  expect problem_with(Field { ..level, offset: each(-1, 57, Int.max_value()) }) == :outside_frame
-  expect problem_with(level, 0) == :outside_frame
+  field = Field { ..level, order: each(Order.all) }
+  expect problem_with(Field { ..field, offset: 56 }) is none
+  expect problem_with(Field { ..field, offset: each(-1, 57, Int.max_value()) }) == :outside_frame
+  expect problem_with(field, 0) == :outside_frame
 }
 
 test "a calibration needs coefficients and a power of two" {
@@ -138,7 +140,7 @@ test "a constant is written with a zero after it" {
 }
 
 test "every raw value that the width permits has to be safe" {
-  cube = Field { ..level, coefficients: [0, 0, 0, 1] }
+  cube = Field { ..level, order: each(Order.all), coefficients: [0, 0, 0, 1] }
   expect problem_with(Field { ..cube, width: 21 }) is none
   expect problem_with(Field { ..cube, width: 22 }) == :overflow(1 << 21)
 
@@ -233,14 +235,31 @@ test "fields may overlap, and come in any order" {
   expect record.values == [1, 0x81]
 }
 
+test "each field of a list has its own order, which is big unless it's given" {
+  layout = Layout(4, [
+    Field { name: "a", offset: 0, width: 16, order: :little },
+    Field { name: "b", offset: 16, width: 16, is_signed: true },
+  ])
+
+  expect layout.fields.map(field => field.order) == [:little, :big]
+
+  var record = layout.new_record(), packed = [u8(0); 4]
+  layout.unpack([0x34, 0x12, 0xff, 0xfe], edit record)
+  expect record.raw == [4660, -2]
+
+  for index, raw in record.raw { layout.pack(index, raw, edit packed) }
+  expect packed == [0x34, 0x12, 0xff, 0xfe]
+}
+
 // The field is inside the frame, but may overflow.
-fn random_field(edit rng: random.Rng, name: Str, frame_size: Size) -> Field {
+fn random_field(edit rng: random.Rng, name: Str, order: Order, frame_size: Size) -> Field {
   width = 1 + rng.below(min(8 * frame_size, 64))
   Field {
     name,
     offset: rng.below(8 * frame_size - width + 1),
     width,
     is_signed: width == 64 or rng.below(2) == 0,
+    order,
     coefficients: List.filled_by(2 + rng.below(4), power => {
       (rng.below(1 << 62) - (1 << 61)) >> min(power * width + rng.below(8), 61)
     }),
@@ -249,11 +268,12 @@ fn random_field(edit rng: random.Rng, name: Str, frame_size: Size) -> Field {
 }
 
 test "random layouts unpack as the plain version does" {
+  order = each(Order.all)
   var rng = random.new(1), accepted = 0
   for _ in 0..200 {
     size = 1 + rng.below(24)
     fields = List
-      .filled_by(8, i => random_field(edit rng, "f{i}", size))
+      .filled_by(8, i => random_field(edit rng, "f{i}", order, size))
       .filter(field => problem_with(field, size) is none)
 
     accepted += fields.size
@@ -263,7 +283,7 @@ test "random layouts unpack as the plain version does" {
     for frame in [noise, noise.map(byte => ~byte), List.filled(size, u8(0xff))] {
       layout.unpack(frame, edit record)
       for index, field in fields {
-        raw = plain.read(frame, :big, field.offset, field.width, field.is_signed)
+        raw = plain.read(frame, field.order, field.offset, field.width, field.is_signed)
         numerator = plain.evaluate(field.coefficients, raw) else panic("{field} overflows")
         expect record.raw[index] == raw
         expect record.values[index] == plain.round(numerator, field.denominator)

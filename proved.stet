@@ -1,9 +1,8 @@
 // Rules about several calls. This file is only here for its proofs, and callers can't import it.
 
-import cursor/bits { bit_at }
 import ./core/calibration { is_rounded }
 import ./core/polynomial { horner }
-import ./core/slot
+import ./core/slot { bit_at }
 import ./beacon { Field, Layout, Record }
 
 // Packing an unpacked raw value is never refused, and gives the original bits, whatever `target`
@@ -15,11 +14,11 @@ pub fn unpack_then_pack(layout: Layout, index: Int, original: [u8], edit target:
   claim never panics
   claim succeeds
   claim every position in 0..8 * layout.frame_size {
-    bit_at(target, position)
+    bit_at(target, field.order, position)
       == if field.offset <= position < field.offset + field.width {
-        bit_at(original, position)
+        bit_at(original, field.order, position)
       } else {
-        bit_at(old target, position)
+        bit_at(old target, field.order, position)
       }
   }
 
@@ -33,7 +32,7 @@ pub fn unpack_two(layout: Layout, index: Int, a: [u8], b: [u8]) -> Bool {
   require 0 <= index < layout.fields.size, a.size == layout.frame_size, b.size == layout.frame_size
   spec field = layout.fields[index]
   proved require every position in field.offset..field.offset + field.width {
-    bit_at(a, position) == bit_at(b, position)
+    bit_at(a, field.order, position) == bit_at(b, field.order, position)
   }
 
   claim succeeds and result

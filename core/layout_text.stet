@@ -189,6 +189,7 @@ spec fn describes_field(columns: [Str], field: Field) -> Bool {
     and parsed_int(columns[1]) == field.offset
     and parsed_int(columns[2]) == field.width
     and columns[3] == (if field.is_signed { "signed" } else { "unsigned" })
+    and field.order == :big
     and coefficients.size == field.coefficients.size
     and (every power, word in coefficients { parsed_int(word) == field.coefficients[power] })
     and if denominator is some(word) {

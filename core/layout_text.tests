@@ -131,7 +131,7 @@ test "a name ends at a space or a #" {
 }
 
 test "any numbers that are written read back the same" (frame_size: Size, samples: List<Field>) {
-  fields = samples.map(field => Field { ..field, name: "a" })
+  fields = samples.map(field => Field { ..field, name: "a", order: :big })
   var text = "frame {frame_size} bytes\n"
   for field in fields {
     sign = if field.is_signed { "signed" } else { "unsigned" }
