@@ -7,6 +7,7 @@ pub module
 import ./core/calibration { Calibration, is_rounded }
 import ./core/layout_text { Draft, describes_layout, is_to_blame }
 import ./core/names { first_invisible, is_first_invisible, is_visible }
+import ./core/occupancy { Occupancy, share_a_bit }
 import ./core/polynomial { horner, is_safe_at }
 import ./core/slot { Slot, Width, differs_only_in, has_bits, is_in_range }
 
@@ -29,13 +30,15 @@ pub data Field {
   denominator: Int = 1,
 }
 
-// `invisible_character` has the first one in the field's name, and `overflow` has the lowest raw
-// value that can't be calibrated.
+// `invisible_character` has the first one in the field's name. `shares_bits` names the first of the
+// earlier fields that have the other order and one of this field's bits. `overflow` has the lowest
+// raw value that can't be calibrated.
 pub type Problem =
   | invisible_character(Char)
   | duplicate_name
   | bad_width
   | outside_frame
+  | shares_bits(Text)
   | too_few_coefficients
   | bad_denominator
   | overflow(Int)
@@ -50,6 +53,7 @@ FieldError is Shown {
       :duplicate_name => "an earlier field has the same name"
       :bad_width => "the width must be from 1 to 63 bits, or to 64 if the field is signed"
       :outside_frame => "some of its bits are outside the frame"
+      :shares_bits(other) => "it shares bits with {other}, which has the other order"
       :too_few_coefficients => "it needs at least two coefficients, the constant term first"
       :bad_denominator => "the denominator must be a power of two"
       :overflow(raw) => "calibrating the raw value {raw} would overflow 64 bits"
@@ -79,6 +83,7 @@ pub type Layout {
   claim every index, field in @fields { @decoders[index].is_for(field, @frame_size) }
   claim every index in 0..@fields.size { not repeats_name(@fields, index) }
   claim every field in @fields { field.coefficients.size >= 2 and is_visible(field.name) }
+  claim every index in 0..@fields.size { not clashes_with_earlier(@fields, index) }
 
 // One frame's fields, in the layout's order: their raw counts, and their calibrated values.
 pub type Record { pub readonly raw: List<Int>, pub readonly values: List<Int> }
@@ -109,9 +114,10 @@ pub fn Layout.new(frame_size: Size, fields: [Field]) -> Layout fails FieldError 
   claim if succeeds { result.frame_size == frame_size and result.fields == fields }
   claim if fails FieldError { name, problem } { is_first_fault(fields, frame_size, name, problem) }
 
-  var decoders = List<Decoder>(), names = Set<Text>()
+  var decoders = List<Decoder>(), names = Set<Text>(), occupancy = Occupancy()
   for index, field in fields {
-    invariant decoders.size == index
+    invariant decoders.size == index and occupancy.slots.size == index
+    invariant every done in 0..index { occupancy.slots[done] == decoders[done].slot }
     invariant every done in 0..index {
       is_acceptable(fields, done, frame_size) and decoders[done].is_for(fields[done], frame_size)
     }
@@ -129,7 +135,16 @@ pub fn Layout.new(frame_size: Size, fields: [Field]) -> Layout fails FieldError 
     }
 
     names.add(field.name)
-    decoders.push(Decoder(field, frame_size) catch problem {
+    place = field.place_in(frame_size) catch problem {
+      fail FieldError { name: field.name, problem }
+    }
+
+    if occupancy.first_clash(place) is some(earlier) {
+      fail FieldError { name: field.name, problem: :shares_bits(fields[earlier].name) }
+    }
+
+    occupancy.add(place)
+    decoders.push(Decoder(field, place) catch problem {
       fail FieldError { name: field.name, problem }
     })
   }
@@ -273,12 +288,32 @@ spec fn is_acceptable(fields: [Field], index: Int, frame_size: Size) -> Bool {
   0 <= index < fields.size
     and is_visible(fields[index].name)
     and not repeats_name(fields, index)
+    and not clashes_with_earlier(fields, index)
     and fields[index].is_safe(frame_size)
 }
 
 spec fn repeats_name(fields: [Field], index: Int) -> Bool {
   0 <= index < fields.size
     and any earlier in 0..index { fields[earlier].name == fields[index].name }
+}
+
+spec fn clashes_with_earlier(fields: [Field], index: Int) -> Bool {
+  0 <= index < fields.size
+    and any earlier in 0..index { fields[earlier].clashes_with(fields[index]) }
+}
+
+// Whether the two fields have different orders, and share a bit of the frame.
+spec fn Field.clashes_with(self, other: Field) -> Bool {
+  @order != other.order and share_a_bit(@offset, @width, other.offset, other.width)
+}
+
+// Whether this is the name of the first field that clashes with the one at `index`.
+spec fn is_first_clash(fields: [Field], index: Int, name: Str) -> Bool {
+  0 <= index < fields.size and any first in 0..index {
+    fields[first].name == name
+      and fields[first].clashes_with(fields[index])
+      and every earlier in 0..first { not fields[earlier].clashes_with(fields[index]) }
+  }
 }
 
 // Whether the first field that can't be accepted has this name, and really has this problem.
@@ -290,6 +325,8 @@ spec fn is_first_fault(fields: [Field], frame_size: Size, name: Str, problem: Pr
         problem is :invisible_character(char) and is_first_invisible(field.name, char)
       } else if repeats_name(fields, index) {
         problem == :duplicate_name
+      } else if field.fits(frame_size) and clashes_with_earlier(fields, index) {
+        problem is :shares_bits(other) and is_first_clash(fields, index, other)
       } else {
         field.has_problem(problem, frame_size)
       })
@@ -300,7 +337,7 @@ spec fn is_first_fault(fields: [Field], frame_size: Size, name: Str, problem: Pr
 // Whether this is true of the field by itself, without looking at its name or at the others.
 spec fn Field.has_problem(self, problem: Problem, frame_size: Size) -> Bool {
   match problem {
-    :invisible_character(_) | :duplicate_name => false
+    :invisible_character(_) | :duplicate_name | :shares_bits(_) => false
     :bad_width => @width < 1 or @width > 64 or (@width == 64 and not @is_signed)
     :outside_frame => @offset < 0 or @offset + @width > 8 * frame_size
     :too_few_coefficients => @coefficients.size < 2
@@ -315,31 +352,43 @@ spec fn Field.first_overflows_at(self, raw: Int) -> Bool {
   }
 }
 
-spec fn Field.is_safe(self, frame_size: Size) -> Bool {
+spec fn Field.is_safe(self, frame_size: Size) -> Bool { @fits(frame_size) and @can_be_calibrated() }
+
+spec fn Field.fits(self, frame_size: Size) -> Bool {
   1 <= @width <= (if @is_signed { 64 } else { 63 })
     and 0 <= @offset
     and @offset + @width <= 8 * frame_size
-    and @coefficients.size >= 2
-    and @denominator.is_power_of_two()
-    and every raw: Int {
-      if @permits(raw) { is_safe_at(@coefficients, raw) }
-    }
 }
 
-fn Decoder.new(field: Field, frame_size: Size) -> Decoder fails Problem {
-  claim succeeds == field.is_safe(frame_size)
-  claim if succeeds { result.is_for(field, frame_size) }
-  claim if fails Problem(problem) { field.has_problem(problem, frame_size) }
+spec fn Field.can_be_calibrated(self) -> Bool {
+  @coefficients.size >= 2 and @denominator.is_power_of_two() and every raw: Int {
+    if @permits(raw) { is_safe_at(@coefficients, raw) }
+  }
+}
 
-  width = Width.of(field.width) else fail :bad_width
-  if width == 64 and not field.is_signed { fail :bad_width }
-  if not (0 <= field.offset <= 8 * frame_size - width) { fail :outside_frame }
+fn Field.place_in(self, frame_size: Size) -> Slot fails Problem {
+  claim succeeds == @fits(frame_size)
+  claim if succeeds { @is_at(result) }
+  claim if fails Problem(problem) { @has_problem(problem, frame_size) }
+
+  width = Width.of(@width) else fail :bad_width
+  if width == 64 and not @is_signed { fail :bad_width }
+  if not (0 <= @offset <= 8 * frame_size - width) { fail :outside_frame }
+  Slot(@order, @offset, width, @is_signed, frame_size)
+}
+
+fn Decoder.new(field: Field, slot: Slot) -> Decoder fails Problem {
+  proved require field.is_at(slot)
+  claim succeeds == field.can_be_calibrated()
+  claim if succeeds { result.slot == slot and result.calibrates(field) }
+  claim if fails Problem(problem) {
+    every frame_size: Size { field.has_problem(problem, frame_size) }
+  }
 
   // One alone is likely to be meant as a scale, but would read the same in every frame.
   if field.coefficients.size < 2 { fail :too_few_coefficients }
   if not field.denominator.is_power_of_two() { fail :bad_denominator }
 
-  slot = Slot(field.order, field.offset, width, field.is_signed, frame_size)
   calibration = Calibration(
     field.coefficients,
     field.denominator,
@@ -353,12 +402,18 @@ fn Decoder.new(field: Field, frame_size: Size) -> Decoder fails Problem {
 }
 
 spec fn Decoder.is_for(self, field: Field, frame_size: Size) -> Bool {
-  @slot.order == field.order
-    and @slot.offset() == field.offset
-    and @slot.width == field.width
-    and @slot.is_signed == field.is_signed
-    and field.offset + field.width <= 8 * frame_size
-    and @calibration.coefficients == field.coefficients
+  field.is_at(@slot) and field.offset + field.width <= 8 * frame_size and @calibrates(field)
+}
+
+spec fn Field.is_at(self, slot: Slot) -> Bool {
+  slot.order == @order
+    and slot.offset() == @offset
+    and slot.width == @width
+    and slot.is_signed == @is_signed
+}
+
+spec fn Decoder.calibrates(self, field: Field) -> Bool {
+  @calibration.coefficients == field.coefficients
     and @calibration.denominator() == field.denominator
     and @calibration.low == @slot.min_raw()
     and @calibration.high == @slot.max_raw()

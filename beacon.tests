@@ -251,6 +251,105 @@ test "each field of a list has its own order, which is big unless it's given" {
   expect packed == [0x34, 0x12, 0xff, 0xfe]
 }
 
+const hi = Field { name: "hi", offset: 0, width: 4 }
+const lo = Field { name: "lo", offset: 0, width: 4, order: :little }
+
+test "fields of the two orders may share a byte" {
+  layout = Layout(1, [hi, lo])
+  var record = layout.new_record(), frame = [u8(0xa5)]
+  layout.unpack(frame, edit record)
+  expect record.raw == [10, 5]
+  layout.pack(1, 12, edit frame)
+  expect frame == [0xac]
+}
+
+test "fields of the two orders can't share a bit, and the later one is refused" {
+  slipped = Field { ..lo, offset: 4 }
+  expect Layout(1, [hi, slipped]) fails FieldError { name: "lo", problem: :shares_bits("hi") }
+  expect Layout(1, [slipped, hi]) fails FieldError { name: "hi", problem: :shares_bits("lo") }
+  expect "{FieldError { name: "lo", problem: :shares_bits("hi") }}"
+    == "field lo: it shares bits with hi, which has the other order"
+}
+
+test "of several fields that share bits, the first in the list is named" {
+  earlier = [
+    Field { name: "apart", offset: 0, width: 8 },
+    Field { name: "second_word", offset: 64, width: 8 },
+    Field { name: "first_word", offset: 56, width: 8 },
+    Field { name: "again", offset: 64, width: 8 },
+  ]
+
+  expect Layout(9, earlier + [Field { ..lo, offset: 56, width: 16 }]) fails FieldError {
+    name: "lo",
+    problem: :shares_bits("second_word"),
+  }
+}
+
+test "a shared bit is reported after the field's place, and ahead of its coefficients" {
+  var field = Field { ..lo, name: "hi", offset: 4, width: 65, coefficients: [1], denominator: 3 }
+  expect Layout(1, [hi, field]) fails FieldError { problem: :duplicate_name, .. }
+  field.name = "lo"
+  expect Layout(1, [hi, field]) fails FieldError { problem: :bad_width, .. }
+  field.width = 5
+  expect Layout(1, [hi, field]) fails FieldError { problem: :outside_frame, .. }
+  field.width = 4
+  expect Layout(1, [hi, field]) fails FieldError { problem: :shares_bits("hi"), .. }
+  field.offset = 0
+  expect Layout(1, [hi, field]) fails FieldError { problem: :too_few_coefficients, .. }
+}
+
+test "a shared bit is found at the end of the largest frame" {
+  size: Size = 1 << 56
+  last = Field { ..hi, offset: 8 * size - 4 }
+  expect Layout(size, [last, Field { ..lo, offset: 8 * size - 4 }]).fields.size == 2
+  expect Layout(size, [last, Field { ..lo, offset: 8 * size - 5 }]) fails FieldError {
+    name: "lo",
+    problem: :shares_bits("hi"),
+  }
+}
+
+// Grows a layout one field at a time, and leaves out each field that's refused.
+test "random layouts in mixed orders are refused and unpacked as the plain version says" {
+  var rng = random.new(1), refused = 0, mixed = 0
+  for _ in 0..100 {
+    size = 1 + rng.below(40)
+    var fields = List<Field>()
+    for number in 0..12 {
+      field = Field {
+        ..random_field(edit rng, "f{number}", Order.all[rng.below(2)], size),
+        coefficients: [0, 1],
+      }
+
+      bits = plain.bits_of(field.order, field.offset, field.width)
+      clash = fields.first_where(other => {
+        other.order != field.order
+          and bits.has_any(plain.bits_of(other.order, other.offset, other.width))
+      })
+
+      if clash is some(other) {
+        refused += 1
+        expect Layout(size, fields + [field]) fails FieldError {
+          name: field.name,
+          problem: :shares_bits(other.name),
+        }
+      } else {
+        fields.push(field)
+      }
+    }
+
+    if fields.any(field => field.order != fields[0].order) { mixed += 1 }
+    layout = Layout(size, fields)
+    frame = List.filled_by(size, _ => u8(rng.below(256)))
+    var record = layout.new_record()
+    layout.unpack(frame, edit record)
+    expect record.raw == fields.map(field => {
+      plain.read(frame, field.order, field.offset, field.width, field.is_signed)
+    })
+  }
+
+  expect refused > 200 and mixed > 50
+}
+
 // The field is inside the frame, but may overflow.
 fn random_field(edit rng: random.Rng, name: Str, order: Order, frame_size: Size) -> Field {
   width = 1 + rng.below(min(8 * frame_size, 64))

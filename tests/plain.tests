@@ -18,6 +18,10 @@ pub fn bit(frame: [u8], order: Order, position: Int) -> Int {
   Int(frame[byte]) / weight % 2
 }
 
+pub fn bits_of(order: Order, offset: Int, width: Int) -> Set<(Int, Int)> {
+  Set.of(List.filled_by(width, i => locate(order, offset + i)))
+}
+
 pub fn read(frame: [u8], order: Order, offset: Int, width: Int, is_signed: Bool) -> Int {
   var digits = List.filled_by(width, i => bit(frame, order, offset + i))
   if order == :little { digits.reverse() }
