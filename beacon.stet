@@ -158,6 +158,9 @@ pub fn Layout.new(frame_size: Size, fields: [Field]) -> Layout fails FieldError 
 //     # name      offset  width  sign      c0 c1 … / denominator
 //     battery_mv  0       12     unsigned  0 6600 / 4096
 //     water_cc    12      12     signed    0 25 / 8
+//
+// The first line may end with `big` or `little`, which is the order of every field that doesn't
+// give its own after its sign.
 pub fn Layout.parse(text: Str) -> Layout fails SyntaxError | FieldError {
   spec lines = text.trim_prefix("\u{feff}").lines()
   claim terminates

@@ -1,11 +1,14 @@
 // Reads the text that an operator writes. README.md describes it.
 
-import ../beacon { Field, SyntaxError }
+import ../beacon { Field, Order, SyntaxError }
 
 must not panic
 
 // A layout as it was written, before its fields are checked.
 pub data Draft { frame_size: Size, fields: List<Field> }
+
+// The first line. `order` is that of every field that gives none.
+data FrameLine { size: Size, order: Order }
 
 pub fn parse(text: Str) -> Draft fails SyntaxError {
   spec lines = text.trim_prefix("\u{feff}").lines()
@@ -24,12 +27,14 @@ pub fn parse(text: Str) -> Draft fails SyntaxError {
 
   claim if fails SyntaxError { line_number, name, .. } { is_to_blame(lines, line_number, name) }
 
-  var frame_size: Size? = none, fields = List<Field>()
+  var frame: FrameLine? = none, fields = List<Field>()
 
   // Some editors begin a file with a byte order mark.
   for index, whole_line in text.trim_prefix("\u{feff}").lines() {
-    invariant if frame_size is some(size) {
-      describes_layout(lines[..index], size, fields)
+    invariant if frame is some(first) {
+      describes_layout(lines[..index], first.size, fields)
+        and first.order
+          == order_of_frame(lines[..index].filter(each => has_content(each))[0].cut('#').0)
     } else {
       fields.size == 0 and lines[..index].filter(each => has_content(each)).size == 0
     }
@@ -46,14 +51,14 @@ pub fn parse(text: Str) -> Draft fails SyntaxError {
 
     (line, _comment) = whole_line.cut('#')
     if line.is_blank() { continue }
-    if frame_size is none {
-      frame_size = parse_frame_size(line) else fail missing_frame_size(index + 1)
+    if frame is some(first) {
+      fields.push(parse_field(line, index + 1, first.order))
     } else {
-      fields.push(parse_field(line, index + 1))
+      frame = parse_frame(line) else fail missing_frame_size(index + 1)
     }
   }
 
-  Draft { frame_size: frame_size else fail missing_frame_size(1), fields }
+  Draft { frame_size: frame?.size else fail missing_frame_size(1), fields }
 }
 
 // Editors disagree on whether these end a line. To guess that one doesn't would let a comment hide
@@ -66,11 +71,19 @@ fn has_stray_break(line: Str) -> Bool {
   stray_breaks.any(stray => inside.contains(stray))
 }
 
-fn parse_frame_size(line: Str) -> Size? {
-  claim every size: Size { (result == size) == describes_frame(line, size) }
+fn parse_frame(line: Str) -> FrameLine? {
+  claim every size: Size { (result?.size == size) == describes_frame(line, size) }
+  claim if result is some(frame) { frame.order == order_of_frame(line) }
 
-  ["frame", count, "bytes" | "byte"] = line.words().list() else return none
-  Size.of(try count.to_int())
+  words = line.words().list()
+  ["frame", count, "bytes" | "byte", ..] = words else return none
+  order = match words[3..] {
+    [] => Order.big
+    [word] => try Order.from_name(word)
+    else => return none
+  }
+
+  FrameLine { size: try Size.of(try count.to_int()), order }
 }
 
 fn missing_frame_size(line_number: Int) -> SyntaxError {
@@ -81,10 +94,10 @@ fn missing_frame_size(line_number: Int) -> SyntaxError {
   }
 }
 
-fn parse_field(line: Str, line_number: Int) -> Field fails SyntaxError {
-  claim if succeeds { describes_field(line.words_n(5), result) }
+fn parse_field(line: Str, line_number: Int, frame_order: Order) -> Field fails SyntaxError {
+  claim if succeeds { describes_field(line.words_n(5), frame_order, result) }
   claim if fails {
-    every field: Field { not describes_field(line.words_n(5), field) }
+    every field: Field { not describes_field(line.words_n(5), frame_order, field) }
   }
 
   claim if fails SyntaxError { line_number: reported, name, .. } {
@@ -93,23 +106,25 @@ fn parse_field(line: Str, line_number: Int) -> Field fails SyntaxError {
 
   // The columns are split first, so that a name such as wind_m/s isn't taken for a fraction.
   columns = line.words_n(5)
-  parse_columns(columns) catch e {
+  parse_columns(columns, frame_order) catch e {
     fail SyntaxError { line_number, name: columns.first(), reason: e.reason }
   }
 }
 
 data BadColumn { reason: Text }
 
-fn parse_columns(columns: [Str]) -> Field fails BadColumn {
-  claim if succeeds { describes_field(columns, result) }
+const missing_columns = BadColumn {
+  reason: "expected an offset, a width, `signed` or `unsigned`, and coefficients",
+}
+
+fn parse_columns(columns: [Str], frame_order: Order) -> Field fails BadColumn {
+  claim if succeeds { describes_field(columns, frame_order, result) }
   claim if fails {
-    every field: Field { not describes_field(columns, field) }
+    every field: Field { not describes_field(columns, frame_order, field) }
   }
 
-  [name, offset, width, sign, fraction] = columns else fail BadColumn {
-    reason: "expected an offset, a width, `signed` or `unsigned`, and coefficients",
-  }
-
+  [name, offset, width, sign, rest] = columns else fail missing_columns
+  (order, fraction) = split_order(rest, frame_order) else fail missing_columns
   if sign is not ("signed" | "unsigned") {
     fail BadColumn { reason: "expected `signed` or `unsigned`, but found `{sign}`" }
   }
@@ -120,6 +135,7 @@ fn parse_columns(columns: [Str]) -> Field fails BadColumn {
     offset: parse_number(offset, "offset"),
     width: parse_number(width, "width"),
     is_signed: sign == "signed",
+    order,
     coefficients: numerator.words().map(word => parse_number(word, "coefficient")),
     denominator: if denominator is some(word) {
       parse_number(word.trim(), "denominator")
@@ -127,6 +143,17 @@ fn parse_columns(columns: [Str]) -> Field fails BadColumn {
       1
     },
   }
+}
+
+// Splits what follows a field's sign into its order and its fraction. Returns none if there's only
+// an order.
+fn split_order(rest: Str, frame_order: Order) -> (Order, Str)? {
+  words = rest.words_n(2)
+  if words is [first, ..] and Order.from_name(first) is some(order) {
+    return (order, try words.get(1))
+  }
+
+  (frame_order, rest)
 }
 
 fn parse_number(word: Str, role: Str) -> Int fails BadColumn {
@@ -141,7 +168,11 @@ pub spec fn describes_layout(lines: [Str], frame_size: Size, fields: [Field]) ->
     and (every line in lines { not has_stray_break(line) })
     and describes_frame(content[0].cut('#').0, frame_size)
     and every index, field in fields {
-      describes_field(content[index + 1].cut('#').0.words_n(5), field)
+      describes_field(
+        content[index + 1].cut('#').0.words_n(5),
+        order_of_frame(content[0].cut('#').0),
+        field,
+      )
     }
 }
 
@@ -161,9 +192,9 @@ pub spec fn is_to_blame(lines: [Str], line_number: Int, name: Text?) -> Bool {
     } else if is_first {
       has_content(line) and name is none and every size: Size { not describes_frame(words, size) }
     } else {
-      has_content(line)
-        and name == words.words_n(5).first()
-        and every field: Field { not describes_field(words.words_n(5), field) }
+      has_content(line) and name == words.words_n(5).first() and every order: Order {
+        every field: Field { not describes_field(words.words_n(5), order, field) }
+      }
     }
 }
 
@@ -175,21 +206,41 @@ spec fn has_content(line: Str) -> Bool { not line.cut('#').0.is_blank() }
 
 spec fn describes_frame(line: Str, frame_size: Size) -> Bool {
   words = line.words().list()
-  words.size == 3
+  (words.size == 3 or (words.size == 4 and is_order(words[3])))
     and words[0] == "frame"
     and parsed_int(words[1]) == frame_size
     and (words[2] == "bytes" or words[2] == "byte")
 }
 
-spec fn describes_field(columns: [Str], field: Field) -> Bool {
+spec fn is_order(word: Str) -> Bool { word == "big" or word == "little" }
+
+spec fn order_of_frame(line: Str) -> Order {
+  words = line.words().list()
+  if words.size == 4 and words[3] == "little" { :little } else { :big }
+}
+
+spec fn describes_field(columns: [Str], frame_order: Order, field: Field) -> Bool {
   if columns.size != 5 { return false }
-  (numerator, denominator) = columns[4].cut('/')
+
+  rest = columns[4].words_n(2)
+  if rest.size > 0 and is_order(rest[0]) {
+    rest.size == 2
+      and (field.order == :little) == (rest[0] == "little")
+      and describes_rest(columns, rest[1], field)
+  } else {
+    field.order == frame_order and describes_rest(columns, columns[4], field)
+  }
+}
+
+// Whether the first four columns and the fraction give all of the field but its order.
+spec fn describes_rest(columns: [Str], fraction: Str, field: Field) -> Bool {
+  if columns.size != 5 { return false }
+  (numerator, denominator) = fraction.cut('/')
   coefficients = numerator.words().list()
   columns[0] == field.name
     and parsed_int(columns[1]) == field.offset
     and parsed_int(columns[2]) == field.width
     and columns[3] == (if field.is_signed { "signed" } else { "unsigned" })
-    and field.order == :big
     and coefficients.size == field.coefficients.size
     and (every power, word in coefficients { parsed_int(word) == field.coefficients[power] })
     and if denominator is some(word) {

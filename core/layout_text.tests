@@ -1,5 +1,5 @@
 import random
-import ../beacon { FieldError, Layout, WrongFrameSize }
+import ../beacon { FieldError, Layout, Record, WrongFrameSize }
 
 // Returns the message that an operator would see.
 fn error_in(text: Str) -> Text {
@@ -54,7 +54,7 @@ test "the frame's size has to come first" {
   expect parse("# A buoy\n\nframe x bytes") fails SyntaxError { line_number: 3, .. }
 }
 
-test "the first line has just those three words" {
+test "the first line has just those three words, and perhaps an order" {
   text =
     each("size 12 bytes", "Frame 12 bytes", "frame 12 bytes 2", "frame 1 byte a 0 8 signed 0 1")
   expect error_in(text) == "line 1: a layout must begin with a line like `frame 12 bytes`"
@@ -131,12 +131,13 @@ test "a name ends at a space or a #" {
 }
 
 test "any numbers that are written read back the same" (frame_size: Size, samples: List<Field>) {
-  fields = samples.map(field => Field { ..field, name: "a", order: :big })
+  fields = samples.map(field => Field { ..field, name: "a" })
   var text = "frame {frame_size} bytes\n"
   for field in fields {
     sign = if field.is_signed { "signed" } else { "unsigned" }
     coefficients = field.coefficients.map(n => "{n}").join(" ")
-    text.add("a {field.offset} {field.width} {sign} {coefficients} / {field.denominator}\n")
+    fraction = "{coefficients} / {field.denominator}"
+    text.add("a {field.offset} {field.width} {sign} {field.order.name} {fraction}\n")
   }
 
   expect parse(text) == Draft { frame_size, fields }
@@ -144,22 +145,26 @@ test "any numbers that are written read back the same" (frame_size: Size, sample
 
 fn pick(edit rng: random.Rng, choices: [Str]) -> Text { choices[rng.below(choices.size)] }
 
-// A safe field for a frame of 16 bytes. Its name ends with `number`, so that names are distinct.
+// A safe field for a frame of 32 bytes, of which each order has half. Its name ends with `number`,
+// so that names are distinct.
 fn random_field(edit rng: random.Rng, number: Int) -> Field {
   stem = pick(edit rng, ["", "Leak", "wind_m/s", "°C", "signed", "-", "long_".repeat(20)])
+  order = Order.all[rng.below(2)]
   Field {
     name: "{stem}{number}",
-    offset: rng.below(121),
+    offset: rng.below(121) + if order == :big { 0 } else { 128 },
     width: 1 + rng.below(8),
     is_signed: rng.below(2) == 0,
+    order,
     coefficients: List.filled_by(2 + rng.below(5), _ => rng.below(2001) - 1000),
     denominator: if rng.below(2) == 0 { 1 } else { 1 << rng.below(63) },
   }
 }
 
-fn columns_of(edit rng: random.Rng, field: Field) -> List<Text> {
+fn columns_of(edit rng: random.Rng, field: Field, frame_order: Order) -> List<Text> {
   sign = if field.is_signed { "signed" } else { "unsigned" }
   var columns: List<Text> = [field.name, "{field.offset}", "{field.width}", sign]
+  if field.order != frame_order or rng.below(2) == 0 { columns.push(field.order.name) }
   for coefficient in field.coefficients { columns.push("{coefficient}") }
   if field.denominator != 1 or rng.below(2) == 0 {
     columns.push("/{pick(edit rng, ["", " ", "\t"])}{field.denominator}")
@@ -187,9 +192,12 @@ fn add_line(edit rng: random.Rng, edit text: Text, columns: [Text]) {
 
 fn write_layout(edit rng: random.Rng, fields: [Field]) -> Text {
   var text = pick(edit rng, ["", "\u{feff}"])
-  add_line(edit rng, edit text, ["frame", "16", "bytes"])
+  order = Order.all[rng.below(2)]
+  var first: List<Text> = ["frame", "32", "bytes"]
+  if order == :little or rng.below(2) == 0 { first.push(order.name) }
+  add_line(edit rng, edit text, first)
   for field in fields {
-    columns = columns_of(edit rng, field)
+    columns = columns_of(edit rng, field, order)
     add_line(edit rng, edit text, columns)
   }
 
@@ -202,7 +210,7 @@ test "a layout loads as the fields that were written, however it's laid out" (se
   text = write_layout(edit rng, fields)
   for version in [text[..], text.trim_end()] {
     layout = Layout.parse(version)
-    expect layout.frame_size == 16
+    expect layout.frame_size == 32
     expect layout.fields == fields
   }
 }
@@ -232,7 +240,7 @@ test "whatever ends its lines, a layout never loads as other fields than were wr
   }
 
   draft = parse(text) catch SyntaxError(_) { return }
-  expect draft == Draft { frame_size: 16, fields }
+  expect draft == Draft { frame_size: 32, fields }
 }
 
 test "any other line ending is refused between two lines, even after a comment" {
@@ -305,4 +313,111 @@ test "a single coefficient is reported after the field's place, and ahead of its
   expect error_in("frame 1 byte\n{line}") == "field a: some of its bits are outside the frame"
   expect error_in("frame 2 bytes\n{line}")
     == "field a: it needs at least two coefficients, the constant term first"
+}
+
+fn unpacked(layout: Layout, frame: [u8]) -> Record {
+  var record = layout.new_record()
+  layout.unpack(frame, edit record)
+  record
+}
+
+test "the frame's order is that of every field that gives none" {
+  layout = Layout.parse("""
+    frame 5 bytes little
+    sequence    0   10  unsigned  0 1
+    battery_mv  10  12  unsigned  0 6600 / 4096
+    water_cc    22  12  signed    0 25 / 8
+    leak        34  1   unsigned  0 1
+    """)
+
+  expect layout.fields.all(field => field.order == :little)
+
+  record = unpacked(layout, [0x29, 0xf4, 0x23, 0xff, 0x07])
+  expect record.raw == [41, 2301, -4, 1] and record.values == [41, 3708, -13, 1]
+
+  var zeros = [u8(0); 5], ones = [u8(0xff); 5]
+  for index, raw in record.raw { layout.pack(index, raw, edit zeros) }
+  layout.pack(1, 0, edit ones)
+  expect zeros == [0x29, 0xf4, 0x23, 0xff, 0x07]
+  expect ones == [0xff, 0x03, 0xc0, 0xff, 0xff]
+}
+
+test "a field may give its own order, which isn't passed on to the next" {
+  layout = Layout.parse(
+    each(
+      "frame 4 bytes little\na 0 16 unsigned 0 1\nb 16 16 signed big 0 1",
+      "frame 4 bytes\na 0 16 unsigned little 0 1\nb 16 16 signed 0 1",
+    )
+  )
+
+  expect layout.fields.map(field => field.order) == [:little, :big]
+  expect unpacked(layout, [0x34, 0x12, 0xff, 0xfe]).values == [4660, -2]
+}
+
+test "a little field of 64 bits may reach into a ninth byte, but not out of the frame" {
+  layout = Layout.parse("frame 9 bytes little\nw 4 64 signed 0 1")
+  expect unpacked(layout, [0x1f, 0x32, 0x54, 0x76, 0x98, 0xba, 0xdc, 0xfe, 0x5f]).values
+    == [-5124095576030431]
+  expect unpacked(layout, [0x0f, 0, 0, 0, 0, 0, 0, 0, 0xf8]).values == [Int.min_value()]
+  expect error_in("frame 9 bytes little\nw 8 64 signed 0 1") == "no error"
+  expect error_in("frame 9 bytes little\nw 9 64 signed 0 1")
+    == "field w: some of its bits are outside the frame"
+}
+
+test "the two orders may share a byte, but not a bit" {
+  above = "frame 1 byte\nhi 0 4 unsigned 0 1\n"
+  layout = Layout.parse("{above}lo 0 4 unsigned little 0 1")
+  var frame = [u8(0xa5)]
+  expect unpacked(layout, frame).values == [10, 5]
+  layout.pack(1, 12, edit frame)
+  expect frame == [0xac]
+  expect error_in("{above}lo 4 4 unsigned little 0 1")
+    == "field lo: it shares bits with hi, which has the other order"
+}
+
+test "only fields of the same order may overlap" {
+  above = "frame 2 bytes\nstatus 0 16 unsigned little 0 1\nmode 0 4 unsigned little 0 1\n"
+  layout = Layout.parse("{above}leak 3 1 unsigned little 0 1")
+  expect unpacked(layout, [0x09, 0x80]).values == [32777, 9, 1]
+  expect error_in("{above}leak 4 1 unsigned 1")
+    == "field leak: it shares bits with status, which has the other order"
+  expect error_in("{above}leak 12 8 unsigned 0 1")
+    == "field leak: some of its bits are outside the frame"
+}
+
+test "a little field's calibration is checked, and its order isn't a coefficient" {
+  expect error_in("frame 3 bytes little\ndepth_mm 0 24 unsigned 0 0 0 1 / 1024")
+    == "field depth_mm: calibrating the raw value 2097152 would overflow 64 bits"
+  expect error_in("frame 1 byte\na 0 8 unsigned little {each("5", "/ 4")}")
+    == "field a: it needs at least two coefficients, the constant term first"
+}
+
+test "a frame's line with a misspelled or second order can't be read" {
+  ending = each("Little", "BIG", "litle", "little big", "big big", "little 2")
+  expect error_in("frame 2 bytes {ending}")
+    == "line 1: a layout must begin with a line like `frame 12 bytes`"
+}
+
+test "a field's line with a misspelled, second or misplaced order can't be read" {
+  (ending, reason) = each(
+    ("unsigned litle 0 1", "the coefficient `litle` isn't a signed 64-bit integer"),
+    ("unsigned Little 0 1", "the coefficient `Little` isn't a signed 64-bit integer"),
+    ("unsigned little0 1", "the coefficient `little0` isn't a signed 64-bit integer"),
+    ("unsigned little/4", "the coefficient `little` isn't a signed 64-bit integer"),
+    ("unsigned little big 0 1", "the coefficient `big` isn't a signed 64-bit integer"),
+    ("unsigned big big 0 1", "the coefficient `big` isn't a signed 64-bit integer"),
+    ("unsigned 0 1 little", "the coefficient `little` isn't a signed 64-bit integer"),
+    ("little unsigned 0 1", "expected `signed` or `unsigned`, but found `little`"),
+    ("unsigned little", "expected an offset, a width, `signed` or `unsigned`, and coefficients"),
+    ("unsigned big # 0 1", "expected an offset, a width, `signed` or `unsigned`, and coefficients"),
+  )
+
+  expect error_in("frame 2 bytes\na 0 8 {ending}") == "line 2: field a: {reason}"
+}
+
+test "big and little are good names for fields" {
+  layout = Layout.parse("frame 2 bytes big\nlittle 0 8 unsigned 0 1\nbig 8 8 signed little 0 1")
+  expect layout.index_of("little") == 0 and layout.index_of("big") == 1
+  expect layout.fields.map(field => field.order) == [:big, :little]
+  expect unpacked(layout, [0x01, 0xff]).values == [1, -1]
 }
