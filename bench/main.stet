@@ -1,14 +1,15 @@
-// Times unpacking the demo's frames, and loading layouts that are hard to check.
+// Times unpacking the demo's frames in each order, and loading layouts that are hard to check.
 
-import beacon { Field, Layout }
+import beacon { Field, Layout, Order }
 import random
 
 const layout_text: Str = embed "../demo/buoy.layout"
 const frame_count = 100_000
 const rounds = 200
 
-fn time_unpacking() {
-  layout = Layout.parse(layout_text)
+fn time_unpacking(order: Order) {
+  demo = Layout.parse(layout_text)
+  layout = Layout(demo.frame_size, demo.fields.map(field => Field { ..field, order }))
   var rng = random.new(1), record = layout.new_record(), checksum = 0
   archive = List.filled_by(frame_count * layout.frame_size, _ => u8(rng.below(256)))
 
@@ -21,7 +22,8 @@ fn time_unpacking() {
   }
 
   nanos = (Clock.monotonic() - start).float_seconds() * 1e9 / F64(frame_count * rounds)
-  Console.print("unpack {layout.fields.size} fields: {nanos.to_fixed(1)} ns (checksum {checksum})")
+  title = "{layout.fields.size} {order.name} fields"
+  Console.print("unpack {title}: {nanos.to_fixed(1)} ns (checksum {checksum})")
 }
 
 fn time_loading(title: Str, fields: [Field]) {
@@ -31,7 +33,7 @@ fn time_loading(title: Str, fields: [Field]) {
 }
 
 fn main() {
-  time_unpacking()
+  for order in Order.all { time_unpacking(order) }
 
   // This parabola just touches the largest 64-bit integer, in the middle of the field's range.
   peak = 1 << 31

@@ -1,7 +1,7 @@
 // Takes a very large layout through the built package, as an importer would. It loads 100,000
-// fields from text, unpacks a frame, and packs the frame again.
+// fields from text, unpacks a frame, and packs the frame again, in each order.
 
-import beacon { Layout }
+import beacon { Layout, Order }
 import random
 
 const field_count = 100_000
@@ -9,9 +9,9 @@ const field_count = 100_000
 // This is odd, so that fields begin at every position in a byte.
 const width = 13
 
-fn main() {
+fn round_trip(order: Order) {
   frame_size = field_count * width / 8
-  var text = "frame {frame_size} bytes\n"
+  var text = "frame {frame_size} bytes {order.name}\n"
   for index in 0..field_count {
     text.add("f{index} {index * width} {width} signed {index} 3\n")
   }
@@ -28,4 +28,8 @@ fn main() {
   }
 
   if packed != frame { panic("packing didn't give the frame back") }
+}
+
+fn main() {
+  for order in Order.all { round_trip(order) }
 }
