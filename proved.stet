@@ -2,7 +2,7 @@
 
 import ./core/calibration { is_rounded }
 import ./core/polynomial { horner }
-import ./core/slot { bit_at }
+import ./core/slot { bit_at, place_of }
 import ./beacon { Field, Layout, Record }
 
 // Packing an unpacked raw value is never refused, and gives the original bits, whatever `target`
@@ -40,7 +40,7 @@ pub fn unpack_two(layout: Layout, index: Int, a: [u8], b: [u8]) -> Bool {
   var first = layout.new_record(), second = layout.new_record()
   layout.unpack(a, edit first)
   layout.unpack(b, edit second)
-  proof slot.bits_decide_raw(first.raw[index], second.raw[index], field.width, field.is_signed)
+  proof same_bits_same_raw(field, a, first.raw[index], b, second.raw[index])
   first.raw[index] == second.raw[index] and first.values[index] == second.values[index]
 }
 
@@ -54,7 +54,7 @@ pub fn pack_then_unpack(layout: Layout, index: Int, raw: Int, edit frame: [u8]) 
   var record = layout.new_record()
   layout.pack(index, raw, edit frame)
   layout.unpack(frame, edit record)
-  proof slot.bits_decide_raw(record.raw[index], raw, field.width, field.is_signed)
+  proof same_bits_same_raw(field, frame, record.raw[index], frame, raw)
   record.raw[index]
 }
 
@@ -68,8 +68,28 @@ pub fn unpack_into_used(layout: Layout, index: Int, frame: [u8], edit used: Reco
   var fresh = layout.new_record()
   layout.unpack(frame, edit fresh)
   layout.unpack(frame, edit used)
-  proof slot.bits_decide_raw(fresh.raw[index], used.raw[index], field.width, field.is_signed)
+  proof same_bits_same_raw(field, frame, fresh.raw[index], frame, used.raw[index])
   fresh.raw[index] == used.raw[index] and fresh.values[index] == used.values[index]
+}
+
+proof fn same_bits_same_raw(field: Field, a: [u8], raw_a: Int, b: [u8], raw_b: Int) {
+  require field.is_signed or field.width < 64
+  require field.has_raw(a, raw_a), field.has_raw(b, raw_b)
+  require every position in field.offset..field.offset + field.width {
+    bit_at(a, field.order, position) == bit_at(b, field.order, position)
+  }
+
+  claim raw_a == raw_b
+
+  prove every k in 0..field.width {
+    has_bit(u64.wrap(raw_a), k) == has_bit(u64.wrap(raw_b), k)
+  } by {
+    spec position = field.offset + place_of(field.order, field.width, k)
+    prove bit_at(a, field.order, position) == Int(has_bit(u64.wrap(raw_a), k))
+    prove bit_at(b, field.order, position) == Int(has_bit(u64.wrap(raw_b), k))
+  }
+
+  slot.bits_decide_raw(raw_a, raw_b, field.width, field.is_signed)
 }
 
 // A call's own claims excuse whatever it `require`s. These two make each call with anything that an

@@ -52,6 +52,7 @@ pub fn parse(text: Str) -> Draft fails SyntaxError {
     (line, _comment) = whole_line.cut('#')
     if line.is_blank() { continue }
     if frame is some(first) {
+      prove lines.filter(each => has_content(each)).get(fields.size + 1) == whole_line
       fields.push(parse_field(line, index + 1, first.order))
     } else {
       frame = parse_frame(line) else fail missing_frame_size(index + 1)
@@ -97,7 +98,9 @@ fn missing_frame_size(line_number: Int) -> SyntaxError {
 fn parse_field(line: Str, line_number: Int, frame_order: Order) -> Field fails SyntaxError {
   claim if succeeds { describes_field(line.words_n(5), frame_order, result) }
   claim if fails {
-    every field: Field { not describes_field(line.words_n(5), frame_order, field) }
+    every order: Order {
+      every field: Field { not describes_field(line.words_n(5), order, field) }
+    }
   }
 
   claim if fails SyntaxError { line_number: reported, name, .. } {
@@ -120,11 +123,32 @@ const missing_columns = BadColumn {
 fn parse_columns(columns: [Str], frame_order: Order) -> Field fails BadColumn {
   claim if succeeds { describes_field(columns, frame_order, result) }
   claim if fails {
-    every field: Field { not describes_field(columns, frame_order, field) }
+    every order: Order {
+      every field: Field { not describes_field(columns, order, field) }
+    }
   }
 
-  [name, offset, width, sign, rest] = columns else fail missing_columns
-  (order, fraction) = split_order(rest, frame_order) else fail missing_columns
+  [_, _, _, _, last] = columns else fail missing_columns
+  words = last.words_n(2)
+  if words is [first, ..] and Order.from_name(first) is some(order) {
+    [_, fraction] = words else fail missing_columns
+    return parse_rest(columns, fraction, order)
+  }
+
+  parse_rest(columns, last, frame_order)
+}
+
+// Reads a field's line as if its order weren't there. `fraction` takes the last column's place.
+fn parse_rest(columns: [Str], fraction: Str, order: Order) -> Field fails BadColumn {
+  claim if succeeds {
+    describes_rest(columns, fraction, result) and result.order == order
+  }
+
+  claim if fails {
+    every field: Field { not describes_rest(columns, fraction, field) }
+  }
+
+  [name, offset, width, sign, _] = columns else fail missing_columns
   if sign is not ("signed" | "unsigned") {
     fail BadColumn { reason: "expected `signed` or `unsigned`, but found `{sign}`" }
   }
@@ -143,17 +167,6 @@ fn parse_columns(columns: [Str], frame_order: Order) -> Field fails BadColumn {
       1
     },
   }
-}
-
-// Splits what follows a field's sign into its order and its fraction. Returns none if there's only
-// an order.
-fn split_order(rest: Str, frame_order: Order) -> (Order, Str)? {
-  words = rest.words_n(2)
-  if words is [first, ..] and Order.from_name(first) is some(order) {
-    return (order, try words.get(1))
-  }
-
-  (frame_order, rest)
 }
 
 fn parse_number(word: Str, role: Str) -> Int fails BadColumn {

@@ -23,11 +23,40 @@ pub fn Occupancy.new() -> Occupancy {
 pub fn Occupancy.add(edit self, added: Slot) {
   claim @slots == old @slots + [added]
 
-  for index in first_word(added)..=last_word(added) {
-    @words.get_or_insert((added.order, index), 0) |= mask(added, index)
+  mark(edit @words, added)
+  @slots.push(added)
+}
+
+fn mark(edit words: Map<(Order, Int), u64>, added: Slot) {
+  claim every position in added.offset()..added.offset() + added.width {
+    is_marked(words, added.order, position)
   }
 
-  @slots.push(added)
+  claim keeps_marks(old words, words)
+
+  for index in first_word(added)..last_word(added) + 1 {
+    invariant keeps_marks(old words, words)
+    invariant every position in added.offset()..added.offset() + added.width {
+      if position < 64 * index { is_marked(words, added.order, position) }
+    }
+
+    key = (added.order, index)
+    words[key] = union(words.get(key) else 0, mask(added, index))
+  }
+}
+
+fn union(a: u64, b: u64) -> u64 {
+  claim every k in 0..64 { has_bit(result, k) == (has_bit(a, k) or has_bit(b, k)) }
+
+  a | b
+}
+
+spec fn keeps_marks(before: Map<(Order, Int), u64>, after: Map<(Order, Int), u64>) -> Bool {
+  every order: Order {
+    every position: Int {
+      if position >= 0 and is_marked(before, order, position) { is_marked(after, order, position) }
+    }
+  }
 }
 
 // Returns the index of the first slot that clashes with this one.
@@ -39,13 +68,29 @@ pub fn Occupancy.first_clash(self, wanted: Slot) -> Int? {
 
   // Searching the slots for every field would take quadratic time, so the words are asked first.
   other = if wanted.order == :big { Order.little } else { Order.big }
-  for index in first_word(wanted)..=last_word(wanted) {
-    if @words.get((other, index)) is some(word) and mirror(word) & mask(wanted, index) != 0 {
-      return @slots.find_where(taken => taken.order == other and meets_mirrored(taken, wanted))
+  if not meets_marks(@words, other, wanted) { return none }
+  @slots.find_where(taken => taken.order == other and meets_slot(taken, wanted))
+}
+
+// Whether any of the slot's bits is marked in `order`, which is the other one.
+fn meets_marks(words: Map<(Order, Int), u64>, order: Order, wanted: Slot) -> Bool {
+  claim every position: Int {
+    if position >= 0
+        and takes(wanted, in_other_order(position))
+        and is_marked(words, order, position) {
+      result
     }
   }
 
-  none
+  for index in first_word(wanted)..last_word(wanted) + 1 {
+    invariant every position in 0..64 * index {
+      not (takes(wanted, in_other_order(position)) and is_marked(words, order, position))
+    }
+
+    if words.get((order, index)) is some(word) and meets_word(word, index, wanted) { return true }
+  }
+
+  false
 }
 
 fn first_word(of: Slot) -> Int { of.offset() / 64 }
@@ -54,22 +99,56 @@ fn last_word(of: Slot) -> Int { (of.offset() + of.width - 1) / 64 }
 // Returns the slot's bits in the word at `index`.
 fn mask(of: Slot, index: Int) -> u64 {
   require first_word(of) <= index <= last_word(of)
+  claim every k in 0..64 { has_bit(result, k) == takes(of, 64 * index + k) }
 
   start = of.offset() - 64 * index
   (u64.max_value() <<% max(start, 0)) & (u64.max_value() >> max(64 - start - of.width, 0))
 }
 
 // Converts a word to the other order's positions, by reversing the bits of each byte.
-fn mirror(word: u64) -> u64 { word.reverse_bits().swap_bytes() }
+fn mirror(word: u64) -> u64 {
+  claim every k in 0..64 { has_bit(result, k) == has_bit(word, in_other_order(k)) }
+
+  word.reverse_bits().swap_bytes()
+}
+
+// Whether the slot has any of the bits of the other order's word at `index`.
+fn meets_word(word: u64, index: Int, wanted: Slot) -> Bool {
+  require first_word(wanted) <= index <= last_word(wanted)
+  claim result == any position in 64 * index..64 * index + 64 {
+    has_bit(word, position % 64) and takes(wanted, in_other_order(position))
+  }
+
+  own = mirror(mask(wanted, index))
+  prove every k in 0..64 {
+    has_bit(own, k) == takes(wanted, in_other_order(64 * index + k))
+  }
+
+  intersect(word, own)
+}
+
+fn intersect(a: u64, b: u64) -> Bool {
+  claim result == any k in 0..64 { has_bit(a, k) and has_bit(b, k) }
+
+  a & b != 0
+}
 
 // Whether two slots of different orders share a bit.
-fn meets_mirrored(a: Slot, b: Slot) -> Bool {
-  for index in max(first_word(a), first_word(b))..=min(last_word(a), last_word(b)) {
-    if mirror(mask(a, index)) & mask(b, index) != 0 { return true }
+fn meets_slot(a: Slot, b: Slot) -> Bool {
+  claim result == share_a_bit(a.offset(), a.width, b.offset(), b.width)
+
+  for index in max(first_word(a), first_word(b))..min(last_word(a), last_word(b)) + 1 {
+    invariant every position in 0..64 * index {
+      not (takes(a, position) and takes(b, in_other_order(position)))
+    }
+
+    if meets_word(mask(a, index), index, b) { return true }
   }
 
   false
 }
+
+spec fn takes(of: Slot, position: Int) -> Bool { of.offset() <= position < of.offset() + of.width }
 
 spec fn is_marked(words: Map<(Order, Int), u64>, order: Order, position: Int) -> Bool {
   words.get((order, position / 64)) is some(word) and has_bit(word, position % 64)

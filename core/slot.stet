@@ -68,7 +68,7 @@ pub spec fn bit_at(frame: [u8], order: Order, position: Int) -> Int {
 }
 
 // Which bit of a number, counting from its least significant, is `i` bits into its field.
-spec fn place_of(order: Order, width: Int, i: Int) -> Int {
+pub spec fn place_of(order: Order, width: Int, i: Int) -> Int {
   match order {
     :big => width - 1 - i
     :little => i
