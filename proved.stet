@@ -1,9 +1,10 @@
 // Rules about several calls. This file is only here for its proofs, and callers can't import it.
 
 import ./core/calibration { is_rounded }
+import ./core/occupancy { in_other_order }
 import ./core/polynomial { horner }
 import ./core/slot { bit_at, place_of }
-import ./beacon { Field, Layout, Record }
+import ./beacon { Field, FieldError, Layout, Order, Record }
 
 // Packing an unpacked raw value is never refused, and gives the original bits, whatever `target`
 // held before. Its other bits stay as they were.
@@ -56,6 +57,47 @@ pub fn pack_then_unpack(layout: Layout, index: Int, raw: Int, edit frame: [u8]) 
   layout.unpack(frame, edit record)
   proof same_bits_same_raw(field, frame, record.raw[index], frame, raw)
   record.raw[index]
+}
+
+// Packing a field never changes the reading of one that has the other order, whichever comes first.
+pub fn pack_beside(layout: Layout, index: Int, other: Int, raw: Int, edit frame: [u8]) -> Bool {
+  require 0 <= index < layout.fields.size, 0 <= other < layout.fields.size
+  require layout.fields[index].order != layout.fields[other].order
+  spec packed = layout.fields[index]
+  spec field = layout.fields[other]
+  claim if succeeds { result }
+
+  var before = layout.new_record(), after = layout.new_record()
+  layout.unpack(frame, edit before)
+  layout.pack(index, raw, edit frame)
+  layout.unpack(frame, edit after)
+  prove every position in field.offset..field.offset + field.width {
+    bit_at(frame, field.order, position) == bit_at(old frame, field.order, position)
+  } by {
+    orders_count_the_same_bits(frame, position)
+    orders_count_the_same_bits(old frame, position)
+    prove not (packed.offset <= in_other_order(position) < packed.offset + packed.width)
+  }
+
+  proof same_bits_same_raw(field, old frame, before.raw[other], frame, after.raw[other])
+  before.raw[other] == after.raw[other] and before.values[other] == after.values[other]
+}
+
+// What `Layout.new` takes for a shared bit really is one bit of the frame.
+pub proof fn orders_count_the_same_bits(frame: [u8], position: Int) {
+  require position >= 0
+  claim bit_at(frame, :big, position) == bit_at(frame, :little, in_other_order(position))
+  claim bit_at(frame, :little, position) == bit_at(frame, :big, in_other_order(position))
+  claim in_other_order(in_other_order(position)) == position
+}
+
+// However they overlap, fields of one order are never refused for it. That covers every layout that
+// was written before there were orders.
+pub fn load_in_one_order(frame_size: Size, fields: [Field], order: Order) {
+  require fields.all(field => field.order == order)
+  claim if fails FieldError { problem, .. } { problem is not :shares_bits(_) }
+
+  _ = Layout(frame_size, fields)
 }
 
 // Nothing of an earlier frame shows up in a later one's readings.
