@@ -33,14 +33,44 @@ fn main() {
 demo/ has a longer example, which `stet run demo/main.stet` builds and runs.
 
 ## Layouts
-The first line gives the frame's size, and each later line is a field. `#` starts a comment. Lines end with LF or CR LF.
+The first line gives the frame's size, and perhaps an order. Each later line is a field. `#` starts a comment. Lines end with LF or CR LF.
 
 - **Names** have to be distinct, and can't have any of these invisible characters: U+0000 to U+001F, U+007F to U+00A0, U+00AD, U+2000 to U+200F, U+2028 to U+202F, U+205F to U+206F, U+3000 and U+FEFF. Nothing beyond that list is caught, such as two letters that look alike.
-- **Offset and width** count bits. Bit 0 is the most significant bit of the first byte, and a field's most significant bit comes first. Fields may overlap, or leave gaps.
+- **Offset and width** count bits, in the field's own order. Fields may leave gaps, and those of the same order may overlap.
 - **Sign** is `unsigned`, for 1 to 63 bits, or `signed`, for 1 to 64 bits of two's complement.
+- **Order** is `big` or `little`, and may be left out. See Orders below.
 - **Coefficients** are decimal integers, from the constant term up, and there have to be at least two. `5 3 2 / 16` means (5 + 3·raw + 2·raw²) / 16, `0 1` gives the raw count, and `7 0` is the constant 7. The denominator is a power of two up to 2^62, and is 1 if it's left out.
 
 The polynomial is worked out as `(c2 * raw + c1) * raw + c0`. Each product and sum has to fit a signed 64-bit integer, for every raw value that the width permits. Otherwise you get an error such as `field depth_mm: calibrating the raw value 2097152 would overflow 64 bits`.
+
+## Orders
+- In `big` order, bit 0 is the most significant bit of the first byte, and a field's most significant bit is at its offset.
+- In `little` order, bit 0 is the least significant bit of the first byte, and a field's least significant bit is at its offset. A signed field's sign bit comes last. This is how most microcontrollers send a number.
+
+Here is a field of 10 bits at offset 2, in each order. `A` is its most significant bit, and `J` its least. Each byte is drawn with its most significant bit on the left.
+
+```text
+                     first byte                second byte
+big     position     0  1  2  3  4  5  6  7    8  9 10 11 12 13 14 15
+        field        .  .  A  B  C  D  E  F    G  H  I  J  .  .  .  .
+
+little  position     7  6  5  4  3  2  1  0   15 14 13 12 11 10  9  8
+        field        E  F  G  H  I  J  .  .    .  .  .  .  A  B  C  D
+```
+
+A field of whole bytes that starts on a byte has the same offset in either order.
+
+In a text, the frame's line may end with an order, which is that of every field that gives none. Without one, it's `big`. A field gives its own between its sign and its coefficients:
+
+```text
+frame 4 bytes little
+battery_mv  0   12  unsigned     0 6600 / 4096
+pressure    16  16  signed  big  0 1
+```
+
+In a list, write `Field { name: "count", offset: 0, width: 16, order: :little }`, or leave `order` out for `:big`. Either way, `layout.fields[index].order` is the `Order` that a field ended up with.
+
+Fields of the two orders may share a byte, but not a bit. Four `big` bits at offset 0 and four `little` bits at offset 4 are both the high half of the first byte, so the later field is refused, as in `field lo: it shares bits with hi, which has the other order`.
 
 ## Calls
 | Call | What it does | It fails with |
@@ -50,20 +80,21 @@ The polynomial is worked out as `(c2 * raw + c1) * raw + c0`. Each product and s
 | `layout.index_of(name)` | Finds a field's index in `layout.fields`, `record.raw` and `record.values`, or returns none | |
 | `layout.new_record()` | Allocates a record | |
 | `layout.unpack(frame, edit record)` | Fills `record.raw` and `record.values` | `WrongFrameSize` |
-| `layout.pack(index, raw, edit frame)` | Writes one field's raw count into a frame | `WrongFrameSize`, `RawOutOfRange` |
+| `layout.pack(index, raw, edit frame)` | Writes one field's raw count into a frame, in that field's order | `WrongFrameSize`, `RawOutOfRange` |
 
 A call that fails changes nothing. Two mistakes of the caller's are checked at run time, and panic: a record that was made for a different number of fields, and an index that no field has. And `frame_size` is a `Size`, so a number from outside needs `Size.of` first, or a negative one panics in your call of `Layout.new`.
 
-On one core, bench/ unpacks and calibrates the demo's seven fields in about 40 ns.
+On one core, bench/ unpacks and calibrates the demo's seven fields in about 30 ns, in either order. A text of 100,000 fields in mixed orders loads in about 50 ms, whatever the size of its frame.
 
 ## What's proved
 - No frame can make an accepted layout overflow 64 bits at any step. Apart from the two mistakes above, no input makes the package panic, short of running out of memory.
 - No accepted layout, however it was loaded, has a field with fewer than two coefficients, or a name with one of the listed invisible characters.
-- `Layout.new` always finishes, and accepts exactly the layouts whose fields have distinct names, lie inside the frame and follow the rules under Layouts. So it never rejects a safe polynomial that has two coefficients or more. When it fails, it names the first field at fault, and a problem that this field really has. If its name has invisible characters, it gives the first of them, ahead of any other problem. For an overflow, it gives the lowest raw value that overflows.
-- `Layout.parse` always finishes. A layout that it returns has the frame size and the fields that the text gives, with the same names and numbers, in the same order, and with none dropped or added. It gives a `SyntaxError` exactly when the text can't be read as a frame size and then fields, even if a field is also unsafe. The error has the number of the first line that can't be read, and if the fault is in a field's columns, that field's name. Any other text is accepted or rejected as `Layout.new` would its fields.
+- No accepted layout, however it was loaded, has a `big` field and a `little` field that share a bit. So packing a field never changes the reading of one that has the other order. Fields of the same order are never refused for overlapping.
+- `Layout.new` always finishes, and accepts exactly the layouts whose fields have distinct names, lie inside the frame, share no bit with a field of the other order, and follow the rules under Layouts. So it never rejects a safe polynomial that has two coefficients or more. When it fails, it names the first field at fault, and a problem that this field really has. If its name has invisible characters, it gives the first of them, ahead of any other problem. A shared bit is reported after the field's name, width and place, and ahead of its calibration, with the first earlier field that it's shared with. For an overflow, it gives the lowest raw value that overflows.
+- `Layout.parse` always finishes. A layout that it returns has the frame size and the fields that the text gives, with the same names, numbers and orders, in the same sequence, and with none dropped or added. It gives a `SyntaxError` exactly when the text can't be read as a frame size and then fields, even if a field is also unsafe. The error has the number of the first line that can't be read, and if the fault is in a field's columns, that field's name. Any other text is accepted or rejected as `Layout.new` would its fields.
 - `index_of` finds the one field that has exactly that name, and returns none only if there's no such field.
 - A new record holds a zero raw count and a zero value for each field.
-- `unpack` accepts exactly the frames of the layout's size. Each raw value is the number that the field's bits stand for, and depends on no other bits.
+- `unpack` accepts exactly the frames of the layout's size. Each raw value is the number that the field's bits stand for in its order, and depends on no other bits.
 - Each calibrated value is the polynomial's exact value, rounded to the nearest integer, with halves going away from zero. That's the value of c0 + c1·raw + c2·raw² + …, and it doesn't depend on what the record held before.
 - Packing an unpacked raw value always succeeds on a frame of the right size, gives the field its original bits, and leaves the frame's other bits alone. Unpacking a value that was packed gives that value.
 - `pack` accepts exactly the raw values that the field's width permits, in a frame of the right size. When it refuses a value, the error has that field's name and that value. When it or `unpack` refuses a frame, the error has the right two sizes. A refusal changes neither the frame nor the record.
@@ -78,9 +109,9 @@ On one core, bench/ unpacks and calibrates the demo's seven fields in about 40 n
 ## What's only tested
 - That a layout's text is split as an operator would expect, with any mix of spaces, tabs, comments, LF and CR LF, and that no other line break can hide a field.
 - The reason that a `SyntaxError` gives.
-- Which problem is reported for a field that has several, if its name isn't at fault.
+- Which problem is reported for a field that has several, if its name isn't at fault and it shares no bit with the other order.
 - The wording of errors.
-- That a polynomial with a peak at the limit is checked promptly.
+- That a polynomial with a peak at the limit is checked promptly, and that 100,000 fields in mixed orders load in under a second.
 
 ## What's checked at run time
 The caller's two mistakes under Calls. That each of them panics is tested. Stet checks that a frame size is a `Size`, in the caller's code.
