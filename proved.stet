@@ -76,6 +76,8 @@ pub fn pack_beside(layout: Layout, index: Int, other: Int, raw: Int, edit frame:
   } by {
     orders_count_the_same_bits(frame, position)
     orders_count_the_same_bits(old frame, position)
+
+    // The packed field doesn't have this bit, so packing leaves it alone.
     prove not (packed.offset <= in_other_order(position) < packed.offset + packed.width)
   }
 
@@ -128,7 +130,6 @@ proof fn same_bits_same_raw(field: Field, a: [u8], raw_a: Int, b: [u8], raw_b: I
   } by {
     spec position = field.offset + place_of(field.order, field.width, k)
     prove bit_at(a, field.order, position) == Int(has_bit(u64.wrap(raw_a), k))
-    prove bit_at(b, field.order, position) == Int(has_bit(u64.wrap(raw_b), k))
   }
 
   slot.bits_decide_raw(raw_a, raw_b, field.width, field.is_signed)

@@ -35,7 +35,6 @@ fn mark(edit words: Map<(Order, Int), u64>, added: Slot) {
   claim keeps_marks(old words, words)
 
   for index in first_word(added)..last_word(added) + 1 {
-    invariant keeps_marks(old words, words)
     invariant every position in added.offset()..added.offset() + added.width {
       if position < 64 * index { is_marked(words, added.order, position) }
     }
