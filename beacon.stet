@@ -9,7 +9,7 @@ import ./core/layout_text { Draft, describes_layout, is_to_blame }
 import ./core/names { first_invisible, is_first_invisible, is_visible }
 import ./core/occupancy { Occupancy, share_a_bit }
 import ./core/polynomial { horner, is_safe_at }
-import ./core/slot { Slot, Width, differs_only_in, has_bits, is_in_range }
+import ./core/slot { Sign, Slot, Width, differs_only_in, has_bits, is_in_range }
 
 must not panic
 
@@ -272,9 +272,13 @@ inline fn Layout.check_size(self, frame: [u8]) fails WrongFrameSize {
   }
 }
 
+internal fn Field.sign(self) -> Sign {
+  if @is_signed { :twos_complement } else { :unsigned }
+}
+
 // Whether the field's width and signedness allow this raw value.
 pub spec fn Field.permits(self, raw: Int) -> Bool {
-  1 <= @width <= 64 and is_in_range(raw, @width, @is_signed)
+  1 <= @width <= 64 and is_in_range(raw, @width, @sign())
 }
 
 // Whether `raw` is the number that the field's bits stand for in this frame.
@@ -341,7 +345,7 @@ spec fn is_first_fault(fields: [Field], frame_size: Size, name: Str, problem: Pr
 spec fn Field.has_problem(self, problem: Problem, frame_size: Size) -> Bool {
   match problem {
     :invisible_character(_) | :duplicate_name | :shares_bits(_) => false
-    :bad_width => @width < 1 or @width > 64 or (@width == 64 and not @is_signed)
+    :bad_width => @width < 1 or @width > 64 or (@width == 64 and @sign() == :unsigned)
     :outside_frame => @offset < 0 or @offset + @width > 8 * frame_size
     :too_few_coefficients => @coefficients.size < 2
     :bad_denominator => not @denominator.is_power_of_two()
@@ -358,7 +362,7 @@ spec fn Field.first_overflows_at(self, raw: Int) -> Bool {
 spec fn Field.is_safe(self, frame_size: Size) -> Bool { @fits(frame_size) and @can_be_calibrated() }
 
 spec fn Field.fits(self, frame_size: Size) -> Bool {
-  1 <= @width <= (if @is_signed { 64 } else { 63 })
+  1 <= @width <= (if @sign() == :unsigned { 63 } else { 64 })
     and 0 <= @offset
     and @offset + @width <= 8 * frame_size
 }
@@ -375,9 +379,9 @@ fn Field.place_in(self, frame_size: Size) -> Slot fails Problem {
   claim if fails Problem(problem) { @has_problem(problem, frame_size) }
 
   width = Width.of(@width) else fail :bad_width
-  if width == 64 and not @is_signed { fail :bad_width }
+  if width == 64 and @sign() == :unsigned { fail :bad_width }
   if not (0 <= @offset <= 8 * frame_size - width) { fail :outside_frame }
-  Slot(@order, @offset, width, @is_signed, frame_size)
+  Slot(@order, @offset, width, @sign(), frame_size)
 }
 
 fn Decoder.new(field: Field, slot: Slot) -> Decoder fails Problem {
@@ -412,7 +416,7 @@ spec fn Field.is_at(self, slot: Slot) -> Bool {
   slot.order == @order
     and slot.offset() == @offset
     and slot.width == @width
-    and slot.is_signed == @is_signed
+    and slot.sign == @sign()
 }
 
 spec fn Decoder.calibrates(self, field: Field) -> Bool {

@@ -343,7 +343,7 @@ test "random layouts in mixed orders are refused and unpacked as the plain versi
     var record = layout.new_record()
     layout.unpack(frame, edit record)
     expect record.raw == fields.map(field => {
-      plain.read(frame, field.order, field.offset, field.width, field.is_signed)
+      plain.read(frame, field.order, field.offset, field.width, field.sign())
     })
   }
 
@@ -382,7 +382,7 @@ test "random layouts unpack as the plain version does" {
     for frame in [noise, noise.map(byte => ~byte), List.filled(size, u8(0xff))] {
       layout.unpack(frame, edit record)
       for index, field in fields {
-        raw = plain.read(frame, field.order, field.offset, field.width, field.is_signed)
+        raw = plain.read(frame, field.order, field.offset, field.width, field.sign())
         numerator = plain.evaluate(field.coefficients, raw) else panic("{field} overflows")
         expect record.raw[index] == raw
         expect record.values[index] == plain.round(numerator, field.denominator)

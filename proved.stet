@@ -117,7 +117,7 @@ pub fn unpack_into_used(layout: Layout, index: Int, frame: [u8], edit used: Reco
 }
 
 proof fn same_bits_same_raw(field: Field, a: [u8], raw_a: Int, b: [u8], raw_b: Int) {
-  require field.is_signed or field.width < 64
+  require field.sign() != :unsigned or field.width < 64
   require field.has_raw(a, raw_a), field.has_raw(b, raw_b)
   require every position in field.offset..field.offset + field.width {
     bit_at(a, field.order, position) == bit_at(b, field.order, position)
@@ -132,7 +132,7 @@ proof fn same_bits_same_raw(field: Field, a: [u8], raw_a: Int, b: [u8], raw_b: I
     prove bit_at(a, field.order, position) == Int(has_bit(u64.wrap(raw_a), k))
   }
 
-  slot.bits_decide_raw(raw_a, raw_b, field.width, field.is_signed)
+  slot.bits_decide_raw(raw_a, raw_b, field.width, field.sign())
 }
 
 // A call's own claims excuse whatever it `require`s. These two make each call with anything that an

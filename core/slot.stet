@@ -1,7 +1,6 @@
 // Reads and writes the bits of one field in a frame.
 //
-// A position in the frame is counted in the field's own order, and a signed field is in two's
-// complement.
+// A position in the frame is counted in the field's own order.
 
 import cursor/bits { word_matches }
 import cursor/low_bits
@@ -12,6 +11,9 @@ must not panic
 // significant bit comes first. In `little` order, both are the least significant.
 pub type Order = big | little
 
+// How a field's bits make a number.
+pub type Sign = unsigned | twos_complement
+
 pub type Width = Int where 1 <= it <= 64
 type Skip = Int where 0 <= it < 64
 
@@ -21,43 +23,46 @@ pub type Slot {
   window: Size,
   skip: Skip,
   pub readonly width: Width,
-  pub readonly is_signed: Bool,
+  pub readonly sign: Sign,
   pub readonly order: Order,
-} where is_signed or width < 64
+} where sign != :unsigned or width < 64
 
-pub fn Slot.new(
-  order: Order,
-  offset: Int,
-  width: Width,
-  is_signed: Bool,
-  frame_size: Size,
-) -> Slot {
-  require 0 <= offset <= 8 * frame_size - width, is_signed or width < 64
-  claim result.offset() == offset and result.width == width and result.is_signed == is_signed
+pub fn Slot.new(order: Order, offset: Int, width: Width, sign: Sign, frame_size: Size) -> Slot {
+  require 0 <= offset <= 8 * frame_size - width, sign != :unsigned or width < 64
+  claim result.offset() == offset and result.width == width and result.sign == sign
   claim result.order == order
 
   // A load that would cross the frame's end is slower, so the last fields share its last 8 bytes.
   window = min(offset / 8, max(frame_size - 8, 0))
-  Slot { window, skip: offset - 8 * window, width, is_signed, order }
+  Slot { window, skip: offset - 8 * window, width, sign, order }
 }
 
 pub fn Slot.offset(self) -> Int { 8 * @window + @skip }
 
 pub fn Slot.min_raw(self) -> Int {
-  claim result == if @is_signed { -(1 << (@width - 1)) } else { 0 }
+  claim result == match @sign {
+    :unsigned => 0
+    :twos_complement => -(1 << (@width - 1))
+  }
 
-  if @is_signed { Int.min_value() >> (64 - @width) } else { 0 }
+  match @sign {
+    :unsigned => 0
+    :twos_complement => Int.min_value() >> (64 - @width)
+  }
 }
 
 pub fn Slot.max_raw(self) -> Int {
-  claim result == (1 << (if @is_signed { @width - 1 } else { @width })) - 1
+  claim result == (1 << (if @sign == :unsigned { @width } else { @width - 1 })) - 1
 
-  Int.max_value() >> (if @is_signed { 64 - @width } else { 63 - @width })
+  Int.max_value() >> (if @sign == :unsigned { 63 - @width } else { 64 - @width })
 }
 
 // Whether `raw` is a number that `width` bits can stand for.
-pub spec fn is_in_range(raw: Int, width: Width, is_signed: Bool) -> Bool {
-  if is_signed { -(1 << (width - 1)) <= raw < 1 << (width - 1) } else { 0 <= raw < 1 << width }
+pub spec fn is_in_range(raw: Int, width: Width, sign: Sign) -> Bool {
+  match sign {
+    :unsigned => 0 <= raw < 1 << width
+    :twos_complement => -(1 << (width - 1)) <= raw < 1 << (width - 1)
+  }
 }
 
 pub spec fn bit_at(frame: [u8], order: Order, position: Int) -> Int {
@@ -98,7 +103,7 @@ pub spec fn differs_only_in(
 }
 
 pub inline fn Slot.read(self, frame: [u8]) -> Int {
-  claim is_in_range(result, @width, @is_signed)
+  claim is_in_range(result, @width, @sign)
   claim has_bits(frame, @order, @offset(), @width, result)
 
   word = match @order {
@@ -106,7 +111,7 @@ pub inline fn Slot.read(self, frame: [u8]) -> Int {
     :little => @load_little(frame)
   }
 
-  top_bits(word, @width, @is_signed)
+  top_bits(word, @width, @sign)
 }
 
 // Only simulators and tests pack frames, so this goes one bit at a time.
@@ -182,22 +187,25 @@ inline fn join(first: u64, second: u64, skip: Skip) -> u64 {
   (first <<% skip) | (second >> (64 - skip))
 }
 
-inline fn top_bits(word: u64, width: Width, is_signed: Bool) -> Int {
-  require is_signed or width < 64
-  claim is_in_range(result, width, is_signed)
+inline fn top_bits(word: u64, width: Width, sign: Sign) -> Int {
+  require sign != :unsigned or width < 64
+  claim is_in_range(result, width, sign)
   claim every i in 0..64 {
     if i < width {
       has_bit(u64.wrap(result), width - 1 - i) == has_bit(word, 63 - i)
     }
   }
 
-  if is_signed { Int.wrap(word) >> (64 - width) } else { Int(word >> (64 - width)) }
+  match sign {
+    :unsigned => Int(word >> (64 - width))
+    :twos_complement => Int.wrap(word) >> (64 - width)
+  }
 }
 
 // Only one number in a field's range has the field's bits.
-pub proof fn bits_decide_raw(a: Int, b: Int, width: Width, is_signed: Bool) {
-  require is_signed or width < 64
-  require is_in_range(a, width, is_signed), is_in_range(b, width, is_signed)
+pub proof fn bits_decide_raw(a: Int, b: Int, width: Width, sign: Sign) {
+  require sign != :unsigned or width < 64
+  require is_in_range(a, width, sign), is_in_range(b, width, sign)
   require every k in 0..64 {
     k >= width or has_bit(u64.wrap(a), k) == has_bit(u64.wrap(b), k)
   }
@@ -205,8 +213,8 @@ pub proof fn bits_decide_raw(a: Int, b: Int, width: Width, is_signed: Bool) {
   claim a == b
 
   low_bits_agree(u64.wrap(a), u64.wrap(b), width)
-  prove a == top_bits(u64.wrap(a) <<% (64 - width), width, is_signed)
-  prove b == top_bits(u64.wrap(b) <<% (64 - width), width, is_signed)
+  prove a == top_bits(u64.wrap(a) <<% (64 - width), width, sign)
+  prove b == top_bits(u64.wrap(b) <<% (64 - width), width, sign)
 }
 
 proof fn low_bits_agree(a: u64, b: u64, count: Width) {

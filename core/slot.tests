@@ -3,27 +3,34 @@ import ../tests/plain
 
 test "fields, worked by hand" {
   frame: [u8; 3] = [0b1010_1111, 0b0000_0001, 0b1000_0000]
-  expect Slot(:big, 0, 1, false, 3).read(frame) == 1
-  expect Slot(:big, 0, 1, true, 3).read(frame) == -1
-  expect Slot(:big, 0, 4, false, 3).read(frame) == 10
-  expect Slot(:big, 0, 4, true, 3).read(frame) == -6
-  expect Slot(:big, 4, 12, false, 3).read(frame) == 0xf01
-  expect Slot(:big, 15, 9, true, 3).read(frame) == -128
+  expect Slot(:big, 0, 1, :unsigned, 3).read(frame) == 1
+  expect Slot(:big, 0, 1, :twos_complement, 3).read(frame) == -1
+  expect Slot(:big, 0, 4, :unsigned, 3).read(frame) == 10
+  expect Slot(:big, 0, 4, :twos_complement, 3).read(frame) == -6
+  expect Slot(:big, 4, 12, :unsigned, 3).read(frame) == 0xf01
+  expect Slot(:big, 15, 9, :twos_complement, 3).read(frame) == -128
 }
 
 test "little fields, worked by hand" {
   frame: [u8; 3] = [0b1010_1110, 0b1000_0001, 0b1000_0000]
-  expect Slot(:little, 0, 1, false, 3).read(frame) == 0
-  expect Slot(:little, 1, 1, true, 3).read(frame) == -1
-  expect Slot(:little, 0, 4, false, 3).read(frame) == 14
-  expect Slot(:little, 0, 4, true, 3).read(frame) == -2
-  expect Slot(:little, 4, 12, false, 3).read(frame) == 0x81a
-  expect Slot(:little, 15, 9, true, 3).read(frame) == -255
+  expect Slot(:little, 0, 1, :unsigned, 3).read(frame) == 0
+  expect Slot(:little, 1, 1, :twos_complement, 3).read(frame) == -1
+  expect Slot(:little, 0, 4, :unsigned, 3).read(frame) == 14
+  expect Slot(:little, 0, 4, :twos_complement, 3).read(frame) == -2
+  expect Slot(:little, 4, 12, :unsigned, 3).read(frame) == 0x81a
+  expect Slot(:little, 15, 9, :twos_complement, 3).read(frame) == -255
 }
 
 test "the ranges of the narrowest and widest fields" {
-  range = [(1, false), (1, true), (12, false), (12, true), (63, false), (64, true)]
-    .map(((width, is_signed)) => Slot(:big, 0, width, is_signed, 8))
+  range = [
+    (1, Sign.unsigned),
+    (1, :twos_complement),
+    (12, :unsigned),
+    (12, :twos_complement),
+    (63, :unsigned),
+    (64, :twos_complement),
+  ]
+    .map(((width, sign)) => Slot(:big, 0, width, sign, 8))
     .map(slot => (slot.min_raw(), slot.max_raw()))
 
   expect range == [
@@ -40,8 +47,10 @@ test "the ranges of the narrowest and widest fields" {
 fn every_slot(order: Order, frame_size: Size, visit: fn(Int, Slot)) {
   for width in 1..=64 {
     for offset in 0..=8 * frame_size - width {
-      visit(offset, Slot(order, offset, width, true, frame_size))
-      if width < 64 { visit(offset, Slot(order, offset, width, false, frame_size)) }
+      for sign in Sign.all {
+        if sign == :unsigned and width == 64 { continue }
+        visit(offset, Slot(order, offset, width, sign, frame_size))
+      }
     }
   }
 }
@@ -57,7 +66,7 @@ test "every offset and width reads what the plain version does" {
     frame = noise(size, size)
     for sample in [frame, frame.map(byte => ~byte)] {
       every_slot(order, size, (offset, slot) => {
-        expect slot.read(sample) == plain.read(sample, order, offset, slot.width, slot.is_signed)
+        expect slot.read(sample) == plain.read(sample, order, offset, slot.width, slot.sign)
       })
     }
   }
@@ -65,17 +74,17 @@ test "every offset and width reads what the plain version does" {
 
 test "writing, worked by hand" {
   var frame: [u8; 3] = [0xff, 0x00, 0xff]
-  Slot(:big, 4, 16, false, 3).write(0x1234, edit frame)
+  Slot(:big, 4, 16, :unsigned, 3).write(0x1234, edit frame)
   expect frame == [0xf1, 0x23, 0x4f]
-  Slot(:big, 0, 4, true, 3).write(-6, edit frame)
+  Slot(:big, 0, 4, :twos_complement, 3).write(-6, edit frame)
   expect frame == [0xa1, 0x23, 0x4f]
 }
 
 test "writing little fields, worked by hand" {
   var frame: [u8; 3] = [0xff, 0x00, 0xff]
-  Slot(:little, 4, 16, false, 3).write(0x1234, edit frame)
+  Slot(:little, 4, 16, :unsigned, 3).write(0x1234, edit frame)
   expect frame == [0x4f, 0x23, 0xf1]
-  Slot(:little, 0, 4, true, 3).write(-6, edit frame)
+  Slot(:little, 0, 4, :twos_complement, 3).write(-6, edit frame)
   expect frame == [0x4a, 0x23, 0xf1]
 }
 

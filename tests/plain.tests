@@ -1,6 +1,6 @@
 // Slow and obvious versions of what the package does, which share no code with it.
 
-import ../core/slot { Order }
+import ../core/slot { Order, Sign }
 
 // Returns the byte that has the bit at this position, and the bit's weight in that byte.
 pub fn locate(order: Order, position: Int) -> (Int, Int) {
@@ -22,12 +22,12 @@ pub fn bits_of(order: Order, offset: Int, width: Int) -> Set<(Int, Int)> {
   Set.of(List.filled_by(width, i => locate(order, offset + i)))
 }
 
-pub fn read(frame: [u8], order: Order, offset: Int, width: Int, is_signed: Bool) -> Int {
+pub fn read(frame: [u8], order: Order, offset: Int, width: Int, sign: Sign) -> Int {
   var digits = List.filled_by(width, i => bit(frame, order, offset + i))
   if order == :little { digits.reverse() }
 
   // In two's complement, the most significant bit has a negative weight.
-  var raw = if is_signed { -digits[0] } else { digits[0] }
+  var raw = if sign == :twos_complement { -digits[0] } else { digits[0] }
   for digit in digits[1..] { raw = 2 * raw + digit }
   raw
 }
