@@ -11,8 +11,13 @@ must not panic
 // significant bit comes first. In `little` order, both are the least significant.
 pub type Order = big | little
 
-// How a field's bits make a number.
-pub type Sign = unsigned | twos_complement
+// How a field's bits make a number. In `sign_magnitude`, the most significant bit is set for a
+// negative number, and the others are its magnitude.
+pub type Sign = unsigned | twos_complement | sign_magnitude
+
+// The raw value of a set sign bit with a magnitude of 0. It can't be 0, or packing it would clear
+// the sign bit, and it's the only Int that no sign and magnitude stand for.
+pub const negative_zero = Int.min_value()
 
 pub type Width = Int where 1 <= it <= 64
 type Skip = Int where 0 <= it < 64
@@ -39,15 +44,18 @@ pub fn Slot.new(order: Order, offset: Int, width: Width, sign: Sign, frame_size:
 
 pub fn Slot.offset(self) -> Int { 8 * @window + @skip }
 
+// The lowest raw value, apart from `negative_zero`.
 pub fn Slot.min_raw(self) -> Int {
   claim result == match @sign {
     :unsigned => 0
     :twos_complement => -(1 << (@width - 1))
+    :sign_magnitude => 1 - (1 << (@width - 1))
   }
 
   match @sign {
     :unsigned => 0
     :twos_complement => Int.min_value() >> (64 - @width)
+    :sign_magnitude => -@max_raw()
   }
 }
 
@@ -57,11 +65,38 @@ pub fn Slot.max_raw(self) -> Int {
   Int.max_value() >> (if @sign == :unsigned { 63 - @width } else { 64 - @width })
 }
 
-// Whether `raw` is a number that `width` bits can stand for.
+pub fn Slot.can_hold(self, raw: Int) -> Bool {
+  claim result == is_in_range(raw, @width, @sign)
+
+  @min_raw() <= @number(raw) <= @max_raw()
+}
+
+// Returns the number that a raw value stands for.
+pub inline fn Slot.number(self, raw: Int) -> Int {
+  claim result == number_of(raw, @sign)
+
+  if @sign == :sign_magnitude and raw == negative_zero { 0 } else { raw }
+}
+
+// Whether `width` bits can have this raw value.
 pub spec fn is_in_range(raw: Int, width: Width, sign: Sign) -> Bool {
   match sign {
     :unsigned => 0 <= raw < 1 << width
     :twos_complement => -(1 << (width - 1)) <= raw < 1 << (width - 1)
+    :sign_magnitude => raw == negative_zero or raw.abs() < 1 << (width - 1)
+  }
+}
+
+pub spec fn number_of(raw: Int, sign: Sign) -> Int {
+  if sign == :sign_magnitude and raw == negative_zero { 0 } else { raw }
+}
+
+// A number whose lowest bits, in two's complement, are the ones that `raw` is sent as.
+pub spec fn pattern_of(raw: Int, width: Width, sign: Sign) -> Int {
+  if sign == :sign_magnitude and raw < 0 {
+    -(1 << (width - 1)) + number_of(raw, sign).abs()
+  } else {
+    raw
   }
 }
 
@@ -80,11 +115,10 @@ pub spec fn place_of(order: Order, width: Int, i: Int) -> Int {
   }
 }
 
-// Whether the `width` bits at `offset` are the lowest bits of `raw`. Only one number that's in
-// range has those bits.
-pub spec fn has_bits(frame: [u8], order: Order, offset: Int, width: Int, raw: Int) -> Bool {
+// Whether the `width` bits at `offset` are the lowest bits of `pattern`.
+pub spec fn has_bits(frame: [u8], order: Order, offset: Int, width: Int, pattern: Int) -> Bool {
   every i in 0..width {
-    bit_at(frame, order, offset + i) == Int(has_bit(u64.wrap(raw), place_of(order, width, i)))
+    bit_at(frame, order, offset + i) == Int(has_bit(u64.wrap(pattern), place_of(order, width, i)))
   }
 }
 
@@ -104,30 +138,36 @@ pub spec fn differs_only_in(
 
 pub inline fn Slot.read(self, frame: [u8]) -> Int {
   claim is_in_range(result, @width, @sign)
-  claim has_bits(frame, @order, @offset(), @width, result)
+  claim has_bits(frame, @order, @offset(), @width, pattern_of(result, @width, @sign))
 
   word = match @order {
     :big => @load_big(frame)
     :little => @load_little(frame)
   }
 
-  top_bits(word, @width, @sign)
+  match @sign {
+    :unsigned => top_bits(word, @width, false)
+    :twos_complement => top_bits(word, @width, true)
+    :sign_magnitude => from_sign_magnitude(top_bits(word, @width, true), @width)
+  }
 }
 
 // Only simulators and tests pack frames, so this goes one bit at a time.
 pub fn Slot.write(self, raw: Int, edit frame: [u8]) {
   require @offset() + @width <= 8 * frame.size
-  claim has_bits(frame, @order, @offset(), @width, raw)
+  proved require is_in_range(raw, @width, @sign)
+  claim has_bits(frame, @order, @offset(), @width, pattern_of(raw, @width, @sign))
   claim differs_only_in(old frame, frame, @order, @offset(), @width)
 
+  pattern = if @sign == :sign_magnitude { to_sign_magnitude(raw, @width) } else { raw }
   for i in 0..@width {
     invariant every k in 0..i {
       bit_at(frame, @order, @offset() + k)
-        == Int(has_bit(u64.wrap(raw), place_of(@order, @width, k)))
+        == Int(has_bit(u64.wrap(pattern), place_of(@order, @width, k)))
     }
 
     place = if @order == :big { @width - 1 - i } else { i }
-    set_bit(edit frame, @order, @offset() + i, (u64.wrap(raw) >> place) & 1 == 1)
+    set_bit(edit frame, @order, @offset() + i, (u64.wrap(pattern) >> place) & 1 == 1)
   }
 }
 
@@ -187,19 +227,34 @@ inline fn join(first: u64, second: u64, skip: Skip) -> u64 {
   (first <<% skip) | (second >> (64 - skip))
 }
 
-inline fn top_bits(word: u64, width: Width, sign: Sign) -> Int {
-  require sign != :unsigned or width < 64
-  claim is_in_range(result, width, sign)
+inline fn top_bits(word: u64, width: Width, is_signed: Bool) -> Int {
+  require is_signed or width < 64
+  claim is_in_range(result, width, if is_signed { :twos_complement } else { :unsigned })
   claim every i in 0..64 {
     if i < width {
       has_bit(u64.wrap(result), width - 1 - i) == has_bit(word, 63 - i)
     }
   }
 
-  match sign {
-    :unsigned => Int(word >> (64 - width))
-    :twos_complement => Int.wrap(word) >> (64 - width)
-  }
+  if is_signed { Int.wrap(word) >> (64 - width) } else { Int(word >> (64 - width)) }
+}
+
+// `pattern` is the field's bits, read as two's complement.
+inline fn from_sign_magnitude(pattern: Int, width: Width) -> Int {
+  proved require is_in_range(pattern, width, :twos_complement)
+  claim is_in_range(result, width, :sign_magnitude)
+  claim pattern_of(result, width, :sign_magnitude) == pattern
+
+  magnitude = pattern & (Int.max_value() >> (64 - width))
+  if pattern >= 0 { magnitude } else if magnitude == 0 { negative_zero } else { -magnitude }
+}
+
+fn to_sign_magnitude(raw: Int, width: Width) -> Int {
+  proved require is_in_range(raw, width, :sign_magnitude)
+  claim result == pattern_of(raw, width, :sign_magnitude)
+
+  sign_bit = Int.min_value() >> (64 - width)
+  if raw >= 0 { raw } else if raw == negative_zero { sign_bit } else { sign_bit - raw }
 }
 
 // Only one number in a field's range has the field's bits.
@@ -213,8 +268,8 @@ pub proof fn bits_decide_raw(a: Int, b: Int, width: Width, sign: Sign) {
   claim a == b
 
   low_bits_agree(u64.wrap(a), u64.wrap(b), width)
-  prove a == top_bits(u64.wrap(a) <<% (64 - width), width, sign)
-  prove b == top_bits(u64.wrap(b) <<% (64 - width), width, sign)
+  prove a == top_bits(u64.wrap(a) <<% (64 - width), width, sign != :unsigned)
+  prove b == top_bits(u64.wrap(b) <<% (64 - width), width, sign != :unsigned)
 }
 
 proof fn low_bits_agree(a: u64, b: u64, count: Width) {

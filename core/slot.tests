@@ -21,6 +21,22 @@ test "little fields, worked by hand" {
   expect Slot(:little, 15, 9, :twos_complement, 3).read(frame) == -255
 }
 
+test "a sign and a magnitude, worked by hand" {
+  frame: [u8; 3] = [0b1010_1110, 0b1000_0001, 0b1000_0000]
+  expect Slot(:big, 0, 4, :sign_magnitude, 3).read(frame) == -2
+  expect Slot(:big, 1, 4, :sign_magnitude, 3).read(frame) == 5
+  expect Slot(:big, 8, 4, :sign_magnitude, 3).read(frame) == negative_zero
+  expect Slot(:little, 0, 4, :sign_magnitude, 3).read(frame) == -6
+  expect Slot(:little, 1, 4, :sign_magnitude, 3).read(frame) == 7
+  expect Slot(:little, 8, 16, :sign_magnitude, 3).read(frame) == -129
+}
+
+test "a sign and a magnitude reach as far below zero as above it" {
+  (width, highest) = each((1, 0), (2, 1), (8, 127), (64, Int.max_value()))
+  slot = Slot(:big, 0, width, :sign_magnitude, 8)
+  expect slot.min_raw() == -highest and slot.max_raw() == highest
+}
+
 test "the ranges of the narrowest and widest fields" {
   range = [
     (1, Sign.unsigned),
@@ -99,5 +115,21 @@ test "writing what was read restores the field's bits, and no others" {
       is_restored = plain.bit(frame, order, position) == plain.bit(original, order, position)
       expect is_restored == (offset <= position < offset + slot.width)
     }
+  })
+}
+
+// Noise seldom has a zero magnitude, unless the field is narrow.
+test "a negative zero is read and written at every offset and width, and stands for 0" {
+  order = each(Order.all)
+  every_slot(order, 10, (offset, slot) => {
+    if slot.sign != :sign_magnitude { return }
+
+    (byte, weight) =
+      plain.locate(order, if order == :big { offset } else { offset + slot.width - 1 })
+    var sign_alone = [u8(0); 10], written = [u8(0); 10]
+    sign_alone[byte] = u8(weight)
+    expect slot.read(sign_alone) == negative_zero and slot.number(negative_zero) == 0
+    slot.write(negative_zero, edit written)
+    expect written == sign_alone
   })
 }

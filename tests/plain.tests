@@ -22,14 +22,26 @@ pub fn bits_of(order: Order, offset: Int, width: Int) -> Set<(Int, Int)> {
   Set.of(List.filled_by(width, i => locate(order, offset + i)))
 }
 
-pub fn read(frame: [u8], order: Order, offset: Int, width: Int, sign: Sign) -> Int {
+pub fn read_number(frame: [u8], order: Order, offset: Int, width: Int, sign: Sign) -> Int {
   var digits = List.filled_by(width, i => bit(frame, order, offset + i))
   if order == :little { digits.reverse() }
 
-  // In two's complement, the most significant bit has a negative weight.
-  var raw = if sign == :twos_complement { -digits[0] } else { digits[0] }
-  for digit in digits[1..] { raw = 2 * raw + digit }
-  raw
+  // In two's complement, the most significant bit has a negative weight, and as a sign it has none.
+  var number = match sign {
+    :unsigned => digits[0]
+    :twos_complement => -digits[0]
+    :sign_magnitude => 0
+  }
+
+  for digit in digits[1..] { number = 2 * number + digit }
+  if sign == :sign_magnitude and digits[0] == 1 { -number } else { number }
+}
+
+// A raw value is the number, unless that's a zero with a bit set.
+pub fn read(frame: [u8], order: Order, offset: Int, width: Int, sign: Sign) -> Int {
+  number = read_number(frame, order, offset, width, sign)
+  has_set_bit = List.filled_by(width, i => bit(frame, order, offset + i)).has(1)
+  if number == 0 and has_set_bit { Int.min_value() } else { number }
 }
 
 // Returns the polynomial's value by Horner's rule, or none if a step overflows.
