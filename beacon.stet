@@ -1,6 +1,6 @@
 // Unpacks bit-packed telemetry frames into preallocated records, and calibrates their fields.
 //
-// Each field has its own order, and a signed field is in two's complement.
+// Each field has its own order, and is unsigned, in two's complement, or a sign and a magnitude.
 
 pub module
 
@@ -9,7 +9,9 @@ import ./core/layout_text { Draft, describes_layout, is_to_blame }
 import ./core/names { first_invisible, is_first_invisible, is_visible }
 import ./core/occupancy { Occupancy, share_a_bit }
 import ./core/polynomial { horner, is_safe_at }
-import ./core/slot { Sign, Slot, Width, differs_only_in, has_bits, is_in_range }
+import ./core/slot {
+  Sign, Slot, Width, differs_only_in, has_bits, is_in_range, number_of, pattern_of,
+}
 
 must not panic
 
@@ -17,14 +19,22 @@ must not panic
 // significant bit comes first. In `:little` order, both are the least significant.
 pub type Order = slot.Order
 
+// The raw value of a sign-magnitude field, of any width, whose sign bit is set and whose magnitude
+// is 0. It's calibrated as 0, but is kept apart from 0 so that `pack` can restore the sign bit.
+pub const negative_zero: Int = slot.negative_zero
+
 // A field as an operator describes it. `offset` and `width` count bits, in the field's own order.
 // With the coefficients `[c0, c1, c2]`, its value is
 // `(c0 + c1 * raw + c2 * raw * raw) / denominator`.
+//
+// `is_signed` means two's complement. With `is_sign_magnitude`, the most significant bit is a sign
+// and the others are a magnitude, whatever `is_signed` says.
 pub data Field {
   name: Text,
   offset: Int,
   width: Int,
   is_signed: Bool = false,
+  is_sign_magnitude: Bool = false,
   order: Order = :big,
   coefficients: List<Int> = [0, 1],
   denominator: Int = 1,
@@ -233,7 +243,7 @@ pub fn Layout.unpack(self, frame: [u8], edit record: Record) fails WrongFrameSiz
   for index, decoder in @decoders {
     raw = decoder.slot.read(frame)
     record.raw[index] = raw
-    record.values[index] = decoder.calibration.apply(raw)
+    record.values[index] = decoder.calibration.apply(decoder.slot.number(raw))
   }
 }
 
@@ -258,9 +268,7 @@ pub fn Layout.pack(self, index: Int, raw: Int, edit frame: [u8])
 
   @check_size(frame)
   slot = @decoders[index].slot
-  if not (slot.min_raw() <= raw <= slot.max_raw()) {
-    fail RawOutOfRange { name: @fields[index].name, raw }
-  }
+  if not slot.can_hold(raw) { fail RawOutOfRange { name: @fields[index].name, raw } }
 
   slot.write(raw, edit frame)
 }
@@ -273,7 +281,13 @@ inline fn Layout.check_size(self, frame: [u8]) fails WrongFrameSize {
 }
 
 internal fn Field.sign(self) -> Sign {
-  if @is_signed { :twos_complement } else { :unsigned }
+  if @is_sign_magnitude {
+    :sign_magnitude
+  } else if @is_signed {
+    :twos_complement
+  } else {
+    :unsigned
+  }
 }
 
 // Whether the field's width and signedness allow this raw value.
@@ -281,14 +295,21 @@ pub spec fn Field.permits(self, raw: Int) -> Bool {
   1 <= @width <= 64 and is_in_range(raw, @width, @sign())
 }
 
-// Whether `raw` is the number that the field's bits stand for in this frame.
-pub spec fn Field.has_raw(self, frame: [u8], raw: Int) -> Bool {
-  @permits(raw) and has_bits(frame, @order, @offset, @width, raw)
+// Whether some setting of the field's bits stands for this number.
+spec fn Field.can_stand_for(self, number: Int) -> Bool {
+  @permits(number) and number_of(number, @sign()) == number
 }
 
-// Whether `value` is the polynomial's exact value at `raw`, rounded half away from zero.
+// Whether `raw` is the number that the field's bits stand for in this frame, or `negative_zero` if
+// that's what they are.
+pub spec fn Field.has_raw(self, frame: [u8], raw: Int) -> Bool {
+  @permits(raw) and has_bits(frame, @order, @offset, @width, pattern_of(raw, @width, @sign()))
+}
+
+// Whether `value` is the polynomial's exact value at the number that `raw` stands for, rounded half
+// away from zero.
 pub spec fn Field.has_value(self, raw: Int, value: Int) -> Bool {
-  is_rounded(value, horner(@coefficients, raw, 0), @denominator)
+  is_rounded(value, horner(@coefficients, number_of(raw, @sign()), 0), @denominator)
 }
 
 spec fn is_acceptable(fields: [Field], index: Int, frame_size: Size) -> Bool {
@@ -354,8 +375,8 @@ spec fn Field.has_problem(self, problem: Problem, frame_size: Size) -> Bool {
 }
 
 spec fn Field.first_overflows_at(self, raw: Int) -> Bool {
-  @permits(raw) and not is_safe_at(@coefficients, raw) and every lower: Int {
-    if lower < raw and @permits(lower) { is_safe_at(@coefficients, lower) }
+  @can_stand_for(raw) and not is_safe_at(@coefficients, raw) and every lower: Int {
+    if lower < raw and @can_stand_for(lower) { is_safe_at(@coefficients, lower) }
   }
 }
 
@@ -368,8 +389,8 @@ spec fn Field.fits(self, frame_size: Size) -> Bool {
 }
 
 spec fn Field.can_be_calibrated(self) -> Bool {
-  @coefficients.size >= 2 and @denominator.is_power_of_two() and every raw: Int {
-    if @permits(raw) { is_safe_at(@coefficients, raw) }
+  @coefficients.size >= 2 and @denominator.is_power_of_two() and every number: Int {
+    if @can_stand_for(number) { is_safe_at(@coefficients, number) }
   }
 }
 

@@ -358,6 +358,7 @@ fn random_field(edit rng: random.Rng, name: Str, order: Order, frame_size: Size)
     offset: rng.below(8 * frame_size - width + 1),
     width,
     is_signed: width == 64 or rng.below(2) == 0,
+    is_sign_magnitude: rng.below(3) == 0,
     order,
     coefficients: List.filled_by(2 + rng.below(4), power => {
       (rng.below(1 << 62) - (1 << 61)) >> min(power * width + rng.below(8), 61)
@@ -383,7 +384,8 @@ test "random layouts unpack as the plain version does" {
       layout.unpack(frame, edit record)
       for index, field in fields {
         raw = plain.read(frame, field.order, field.offset, field.width, field.sign())
-        numerator = plain.evaluate(field.coefficients, raw) else panic("{field} overflows")
+        number = plain.read_number(frame, field.order, field.offset, field.width, field.sign())
+        numerator = plain.evaluate(field.coefficients, number) else panic("{field} overflows")
         expect record.raw[index] == raw
         expect record.values[index] == plain.round(numerator, field.denominator)
       }
@@ -464,4 +466,76 @@ test "every message gives the field's name in full" (suffix: Text) {
   expect "{RawOutOfRange { name, raw: 1 }}".starts_with("field {name}: ")
   expect "{SyntaxError { line_number: 1000, name, reason: "why" }}"
     == "line 1000: field {name}: why"
+}
+
+const air = Field { name: "air_dc", offset: 0, width: 8, is_sign_magnitude: true }
+
+test "a field of a list may be a sign and a magnitude, whatever is_signed says" {
+  layout = Layout(4, [
+    Field { name: "humidity", offset: 0, width: 16 },
+    Field { ..air, offset: 16, width: 16, is_signed: each(false, true) },
+  ])
+
+  expect layout.fields.map(field => field.is_sign_magnitude) == [false, true]
+
+  var record = layout.new_record()
+  layout.unpack([0x02, 0x8c, 0x80, 0x65], edit record)
+  expect record.raw == [652, -101] and record.values == [652, -101]
+  layout.unpack([0x02, 0x8c, 0x01, 0x5f], edit record)
+  expect record.raw == [652, 351] and record.values == [652, 351]
+}
+
+test "a sign and a magnitude may be as wide as a signed field" {
+  field = Field { ..air, order: each(Order.all) }
+  expect problem_with(Field { ..field, width: each(1, 2, 63, 64) }) is none
+  expect problem_with(Field { ..field, width: each(-1, 0, 65) }, 9) == :bad_width
+}
+
+test "a sign and a magnitude of 8 bits are checked for overflow from -127 to 127" {
+  expect problem_with(Field { ..air, coefficients: [Int.min_value() + 127, 1] }) is none
+  expect problem_with(Field { ..air, coefficients: [Int.max_value() - 127, 1] }) is none
+  expect problem_with(Field { ..air, coefficients: [Int.min_value() + 126, 1] }) == :overflow(-127)
+  expect problem_with(Field { ..air, coefficients: [Int.max_value() - 126, 1] }) == :overflow(127)
+}
+
+test "a negative zero is calibrated as 0, and packed as it came" {
+  width = each(1, 2, 8, 63, 64)
+  layout = Layout(8, [Field { ..air, width, coefficients: [-1, 1] }])
+  frame: [u8; 8] = [0x80, 0, 0, 0, 0, 0, 0, 0]
+  var record = layout.new_record(), packed = [u8(0); 8]
+  layout.unpack(frame, edit record)
+  expect record.raw == [negative_zero] and record.values == [-1]
+
+  layout.pack(0, record.raw[0], edit packed)
+  expect packed == frame
+  layout.pack(0, 0, edit packed)
+  expect packed == [0; 8]
+}
+
+test "in two's complement, the lowest number is never taken for a negative zero" {
+  layout = Layout(8, [Field { ..level, width: 64, is_signed: true }])
+  var record = layout.new_record(), frame = [u8(0); 4]
+  layout.unpack([0x80, 0, 0, 0, 0, 0, 0, 0], edit record)
+  expect record.values == [Int.min_value()]
+  expect buoy().pack(each(0, 1), negative_zero, edit frame) fails RawOutOfRange { .. }
+}
+
+test "every byte that's a sign and a magnitude is packed as it came" {
+  layout = Layout(1, [Field { ..air, order: each(Order.all) }])
+  var record = layout.new_record()
+  for byte in 0..256 {
+    var packed = [~u8(byte)]
+    layout.unpack([u8(byte)], edit record)
+    layout.pack(0, record.raw[0], edit packed)
+    expect record.values == [if byte < 128 { byte } else { 128 - byte }]
+    expect packed == [u8(byte)]
+  }
+}
+
+test "packing refuses a magnitude that doesn't fit" {
+  (width, raw) = each((8, 128), (8, -128), (8, Int.min_value() + 1), (1, 1), (1, -1))
+  layout = Layout(1, [Field { ..air, width }])
+  var frame = [u8(0x55)]
+  expect layout.pack(0, raw, edit frame) fails RawOutOfRange { name: "air_dc", raw }
+  expect frame == [0x55]
 }

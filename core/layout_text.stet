@@ -117,7 +117,7 @@ fn parse_field(line: Str, line_number: Int, frame_order: Order) -> Field fails S
 data BadColumn { reason: Text }
 
 const missing_columns = BadColumn {
-  reason: "expected an offset, a width, `signed` or `unsigned`, and coefficients",
+  reason: "expected an offset, a width, `signed`, `unsigned` or `sign-magnitude`, and coefficients",
 }
 
 fn parse_columns(columns: [Str], frame_order: Order) -> Field fails BadColumn {
@@ -149,8 +149,10 @@ fn parse_rest(columns: [Str], fraction: Str, order: Order) -> Field fails BadCol
   }
 
   [name, offset, width, sign, _] = columns else fail missing_columns
-  if sign is not ("signed" | "unsigned") {
-    fail BadColumn { reason: "expected `signed` or `unsigned`, but found `{sign}`" }
+  if sign is not ("signed" | "unsigned" | "sign-magnitude") {
+    fail BadColumn {
+      reason: "expected `signed`, `unsigned` or `sign-magnitude`, but found `{sign}`",
+    }
   }
 
   (numerator, denominator) = fraction.cut('/')
@@ -159,6 +161,7 @@ fn parse_rest(columns: [Str], fraction: Str, order: Order) -> Field fails BadCol
     offset: parse_number(offset, "offset"),
     width: parse_number(width, "width"),
     is_signed: sign == "signed",
+    is_sign_magnitude: sign == "sign-magnitude",
     order,
     coefficients: numerator.words().map(word => parse_number(word, "coefficient")),
     denominator: if denominator is some(word) {
@@ -253,7 +256,7 @@ spec fn describes_rest(columns: [Str], fraction: Str, field: Field) -> Bool {
   columns[0] == field.name
     and parsed_int(columns[1]) == field.offset
     and parsed_int(columns[2]) == field.width
-    and columns[3] == (if field.is_signed { "signed" } else { "unsigned" })
+    and describes_sign(columns[3], field)
     and coefficients.size == field.coefficients.size
     and (every power, word in coefficients { parsed_int(word) == field.coefficients[power] })
     and if denominator is some(word) {
@@ -261,4 +264,12 @@ spec fn describes_rest(columns: [Str], fraction: Str, field: Field) -> Bool {
     } else {
       field.denominator == 1
     }
+}
+
+spec fn describes_sign(word: Str, field: Field) -> Bool {
+  if field.is_sign_magnitude {
+    word == "sign-magnitude" and not field.is_signed
+  } else {
+    word == (if field.is_signed { "signed" } else { "unsigned" })
+  }
 }

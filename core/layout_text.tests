@@ -62,10 +62,16 @@ test "the first line has just those three words, and perhaps an order" {
 
 test "a line that can't be read is named, with its field" {
   (line, reason) = each(
-    ("a 0 8 signed", "expected an offset, a width, `signed` or `unsigned`, and coefficients"),
-    ("a 0 8 signed  ", "expected an offset, a width, `signed` or `unsigned`, and coefficients"),
-    ("a 0 8 int 0 1", "expected `signed` or `unsigned`, but found `int`"),
-    ("a 0 8 Signed 0 1", "expected `signed` or `unsigned`, but found `Signed`"),
+    (
+      "a 0 8 signed",
+      "expected an offset, a width, `signed`, `unsigned` or `sign-magnitude`, and coefficients",
+    ),
+    (
+      "a 0 8 signed  ",
+      "expected an offset, a width, `signed`, `unsigned` or `sign-magnitude`, and coefficients",
+    ),
+    ("a 0 8 int 0 1", "expected `signed`, `unsigned` or `sign-magnitude`, but found `int`"),
+    ("a 0 8 Signed 0 1", "expected `signed`, `unsigned` or `sign-magnitude`, but found `Signed`"),
     ("a x 8 signed 0 1", "the offset `x` isn't a signed 64-bit integer"),
     ("a 0 8b signed 0 1", "the width `8b` isn't a signed 64-bit integer"),
     ("a 0 8 signed 0 1.5", "the coefficient `1.5` isn't a signed 64-bit integer"),
@@ -130,11 +136,23 @@ test "a name ends at a space or a #" {
   }
 }
 
+fn sign_word(field: Field) -> Str {
+  if field.is_sign_magnitude {
+    "sign-magnitude"
+  } else if field.is_signed {
+    "signed"
+  } else {
+    "unsigned"
+  }
+}
+
 test "any numbers that are written read back the same" (frame_size: Size, samples: List<Field>) {
-  fields = samples.map(field => Field { ..field, name: "a" })
+  // A line has one word for its sign, so it can't set both flags.
+  fields =
+    samples.map(field => Field { ..field, name: "a", is_signed: sign_word(field) == "signed" })
   var text = "frame {frame_size} bytes\n"
   for field in fields {
-    sign = if field.is_signed { "signed" } else { "unsigned" }
+    sign = sign_word(field)
     coefficients = field.coefficients.map(n => "{n}").join(" ")
     fraction = "{coefficients} / {field.denominator}"
     text.add("a {field.offset} {field.width} {sign} {field.order.name} {fraction}\n")
@@ -150,11 +168,13 @@ fn pick(edit rng: random.Rng, choices: [Str]) -> Text { choices[rng.below(choice
 fn random_field(edit rng: random.Rng, number: Int) -> Field {
   stem = pick(edit rng, ["", "Leak", "wind_m/s", "°C", "signed", "-", "long_".repeat(20)])
   order = Order.all[rng.below(2)]
+  sign = rng.below(3)
   Field {
     name: "{stem}{number}",
     offset: rng.below(121) + if order == :big { 0 } else { 128 },
     width: 1 + rng.below(8),
-    is_signed: rng.below(2) == 0,
+    is_signed: sign == 1,
+    is_sign_magnitude: sign == 2,
     order,
     coefficients: List.filled_by(2 + rng.below(5), _ => rng.below(2001) - 1000),
     denominator: if rng.below(2) == 0 { 1 } else { 1 << rng.below(63) },
@@ -162,8 +182,7 @@ fn random_field(edit rng: random.Rng, number: Int) -> Field {
 }
 
 fn columns_of(edit rng: random.Rng, field: Field, frame_order: Order) -> List<Text> {
-  sign = if field.is_signed { "signed" } else { "unsigned" }
-  var columns: List<Text> = [field.name, "{field.offset}", "{field.width}", sign]
+  var columns: List<Text> = [field.name, "{field.offset}", "{field.width}", sign_word(field)]
   if field.order != frame_order or rng.below(2) == 0 { columns.push(field.order.name) }
   for coefficient in field.coefficients { columns.push("{coefficient}") }
   if field.denominator != 1 or rng.below(2) == 0 {
@@ -295,7 +314,7 @@ test "a line that has only Unicode spaces is blank" {
 
 test "a line that can't be read is reported ahead of an invisible character above it" {
   expect error_in("frame 2 bytes\n\u{a0}a 0 8 unsigned 1\nb 8 8 sined 0 1")
-    == "line 3: field b: expected `signed` or `unsigned`, but found `sined`"
+    == "line 3: field b: expected `signed`, `unsigned` or `sign-magnitude`, but found `sined`"
 }
 
 test "a scale is refused without its constant term" {
@@ -407,9 +426,18 @@ test "a field's line with a misspelled, second or misplaced order can't be read"
     ("unsigned little big 0 1", "the coefficient `big` isn't a signed 64-bit integer"),
     ("unsigned big big 0 1", "the coefficient `big` isn't a signed 64-bit integer"),
     ("unsigned 0 1 little", "the coefficient `little` isn't a signed 64-bit integer"),
-    ("little unsigned 0 1", "expected `signed` or `unsigned`, but found `little`"),
-    ("unsigned little", "expected an offset, a width, `signed` or `unsigned`, and coefficients"),
-    ("unsigned big # 0 1", "expected an offset, a width, `signed` or `unsigned`, and coefficients"),
+    (
+      "little unsigned 0 1",
+      "expected `signed`, `unsigned` or `sign-magnitude`, but found `little`",
+    ),
+    (
+      "unsigned little",
+      "expected an offset, a width, `signed`, `unsigned` or `sign-magnitude`, and coefficients",
+    ),
+    (
+      "unsigned big # 0 1",
+      "expected an offset, a width, `signed`, `unsigned` or `sign-magnitude`, and coefficients",
+    ),
   )
 
   expect error_in("frame 2 bytes\na 0 8 {ending}") == "line 2: field a: {reason}"
@@ -420,4 +448,71 @@ test "big and little are good names for fields" {
   expect layout.index_of("little") == 0 and layout.index_of("big") == 1
   expect layout.fields.map(field => field.order) == [:big, :little]
   expect unpacked(layout, [0x01, 0xff]).values == [1, -1]
+}
+
+test "a sign-magnitude field is read from a text as from a list" {
+  layout =
+    Layout.parse("frame 4 bytes\nhumidity 0 16 unsigned 0 1\nair_dc 16 16 sign-magnitude 0 1")
+  expect layout.fields == [
+    Field { name: "humidity", offset: 0, width: 16 },
+    Field { name: "air_dc", offset: 16, width: 16, is_sign_magnitude: true },
+  ]
+
+  expect unpacked(layout, [0x02, 0x8c, 0x80, 0x65]).values == [652, -101]
+  expect unpacked(layout, [0x02, 0x8c, 0x01, 0x5f]).values == [652, 351]
+}
+
+fn first_value(text: Str, frame: [u8]) -> Int { unpacked(Layout.parse(text), frame).values[0] }
+
+test "a sign-magnitude field's value is rounded as usual" {
+  (byte, value) = each((0x01, 13), (0x81, -13), (0x7f, 1588), (0xff, -1588))
+  expect first_value("frame 1 byte\nt 0 8 sign-magnitude 0 25 / 2", [u8(byte)]) == value
+}
+
+test "a little field's sign bit comes last, and the sign is applied before the polynomial" {
+  text = "frame 2 bytes little\nt 2 12 sign-magnitude 100 3 1"
+  expect first_value(text, [0x17, 0xe0]) == 110
+  expect first_value(text, [0x17, 0xc0]) == 140
+  expect first_value("frame 2 bytes\nt 0 16 sign-magnitude little 0 1", [0x65, 0x80]) == -101
+}
+
+test "a sign-magnitude field of 64 bits overflows only for a number that it can stand for" {
+  above = "frame 8 bytes\nw 0 64"
+  expect first_value("{above} sign-magnitude 0 -1", [0xff; 8]) == 9223372036854775807
+  expect first_value("{above} sign-magnitude -1 1", [0xff; 8]) == Int.min_value()
+
+  (ending, raw) = each(
+    ("signed 0 -1", Int.min_value()),
+    ("sign-magnitude -2 1", -Int.max_value()),
+    ("sign-magnitude 1 1", Int.max_value()),
+  )
+
+  expect error_in("{above} {ending}")
+    == "field w: calibrating the raw value {raw} would overflow 64 bits"
+}
+
+test "a sign-magnitude field is refused for its width or a shared bit, like any other" {
+  expect Layout.parse("frame 9 bytes\nw 0 65 sign-magnitude 0 1") fails FieldError {
+    name: "w",
+    problem: :bad_width,
+  }
+
+  expect error_in("frame 1 byte\nhi 0 4 unsigned 0 1\nlo 4 4 sign-magnitude little 0 1")
+    == "field lo: it shares bits with hi, which has the other order"
+}
+
+test "sign-magnitude is one word in lower case, and stands in place of signed" {
+  expected = "expected `signed`, `unsigned` or `sign-magnitude`"
+  (words, reason) = each(
+    ("Sign-magnitude", "{expected}, but found `Sign-magnitude`"),
+    ("sign magnitude", "{expected}, but found `sign`"),
+    ("sign_magnitude", "{expected}, but found `sign_magnitude`"),
+    ("signed sign-magnitude", "the coefficient `sign-magnitude` isn't a signed 64-bit integer"),
+  )
+
+  expect error_in("frame 1 byte\na 0 8 {words} 0 1") == "line 2: field a: {reason}"
+}
+
+test "sign-magnitude is a good name for a field" {
+  expect first_value("frame 1 byte\nsign-magnitude 0 8 signed 0 1", [0x81]) == -127
 }
