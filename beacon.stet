@@ -241,9 +241,9 @@ pub fn Layout.unpack(self, frame: [u8], edit record: Record) fails WrongFrameSiz
 
   @check_size(frame)
   for index, decoder in @decoders {
-    raw = decoder.slot.read(frame)
-    record.raw[index] = raw
-    record.values[index] = decoder.calibration.apply(decoder.slot.number(raw))
+    reading = decoder.slot.read(frame)
+    record.raw[index] = reading.raw
+    record.values[index] = decoder.calibration.apply(reading.number)
   }
 }
 

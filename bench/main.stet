@@ -1,4 +1,5 @@
-// Times unpacking the demo's frames in each order, and loading layouts that are hard to check.
+// Times unpacking the demo's frames in each order and as sign-magnitude fields, and loading layouts
+// that are hard to check.
 
 import beacon { Field, Layout, Order }
 import random
@@ -7,9 +8,10 @@ const layout_text: Str = embed "../demo/buoy.layout"
 const frame_count = 100_000
 const rounds = 200
 
-fn time_unpacking(order: Order) {
+fn time_unpacking(order: Order, is_sign_magnitude: Bool = false) {
   demo = Layout.parse(layout_text)
-  layout = Layout(demo.frame_size, demo.fields.map(field => Field { ..field, order }))
+  layout =
+    Layout(demo.frame_size, demo.fields.map(field => Field { ..field, order, is_sign_magnitude }))
   var rng = random.new(1), record = layout.new_record(), checksum = 0
   archive = List.filled_by(frame_count * layout.frame_size, _ => u8(rng.below(256)))
 
@@ -22,7 +24,8 @@ fn time_unpacking(order: Order) {
   }
 
   nanos = (Clock.monotonic() - start).float_seconds() * 1e9 / F64(frame_count * rounds)
-  title = "{layout.fields.size} {order.name} fields"
+  kind = if is_sign_magnitude { "sign-magnitude" } else { order.name }
+  title = "{layout.fields.size} {kind} fields"
   Console.print("unpack {title}: {nanos.to_fixed(1)} ns (checksum {checksum})")
 }
 
@@ -34,6 +37,7 @@ fn time_loading(title: Str, fields: [Field]) {
 
 fn main() {
   for order in Order.all { time_unpacking(order) }
+  time_unpacking(:big, is_sign_magnitude: true)
 
   // This parabola just touches the largest 64-bit integer, in the middle of the field's range.
   peak = 1 << 31

@@ -68,14 +68,7 @@ pub fn Slot.max_raw(self) -> Int {
 pub fn Slot.can_hold(self, raw: Int) -> Bool {
   claim result == is_in_range(raw, @width, @sign)
 
-  @min_raw() <= @number(raw) <= @max_raw()
-}
-
-// Returns the number that a raw value stands for.
-pub inline fn Slot.number(self, raw: Int) -> Int {
-  claim result == number_of(raw, @sign)
-
-  if @sign == :sign_magnitude and raw == negative_zero { 0 } else { raw }
+  @min_raw() <= raw <= @max_raw() or (@sign == :sign_magnitude and raw == negative_zero)
 }
 
 // Whether `width` bits can have this raw value.
@@ -87,6 +80,7 @@ pub spec fn is_in_range(raw: Int, width: Width, sign: Sign) -> Bool {
   }
 }
 
+// The number that a raw value stands for.
 pub spec fn number_of(raw: Int, sign: Sign) -> Int {
   if sign == :sign_magnitude and raw == negative_zero { 0 } else { raw }
 }
@@ -136,20 +130,25 @@ pub spec fn differs_only_in(
   }
 }
 
-pub inline fn Slot.read(self, frame: [u8]) -> Int {
-  claim is_in_range(result, @width, @sign)
-  claim has_bits(frame, @order, @offset(), @width, pattern_of(result, @width, @sign))
+// A raw value, and the number that it stands for. They differ only for a negative zero, but to look
+// for that after the read made every field a tenth slower.
+pub data Reading { raw: Int, number: Int }
+
+pub inline fn Slot.read(self, frame: [u8]) -> Reading {
+  claim is_in_range(result.raw, @width, @sign) and result.number == number_of(result.raw, @sign)
+  claim has_bits(frame, @order, @offset(), @width, pattern_of(result.raw, @width, @sign))
 
   word = match @order {
     :big => @load_big(frame)
     :little => @load_little(frame)
   }
 
-  match @sign {
-    :unsigned => top_bits(word, @width, false)
-    :twos_complement => top_bits(word, @width, true)
-    :sign_magnitude => from_sign_magnitude(top_bits(word, @width, true), @width)
+  if @sign == :sign_magnitude {
+    return from_sign_magnitude(top_bits(word, @width, true), @width)
   }
+
+  raw = top_bits(word, @width, @sign == :twos_complement)
+  Reading { raw, number: raw }
 }
 
 // Only simulators and tests pack frames, so this goes one bit at a time.
@@ -240,13 +239,15 @@ inline fn top_bits(word: u64, width: Width, is_signed: Bool) -> Int {
 }
 
 // `pattern` is the field's bits, read as two's complement.
-inline fn from_sign_magnitude(pattern: Int, width: Width) -> Int {
+inline fn from_sign_magnitude(pattern: Int, width: Width) -> Reading {
   proved require is_in_range(pattern, width, :twos_complement)
-  claim is_in_range(result, width, :sign_magnitude)
-  claim pattern_of(result, width, :sign_magnitude) == pattern
+  claim is_in_range(result.raw, width, :sign_magnitude)
+  claim pattern_of(result.raw, width, :sign_magnitude) == pattern
+  claim result.number == number_of(result.raw, :sign_magnitude)
 
   magnitude = pattern & (Int.max_value() >> (64 - width))
-  if pattern >= 0 { magnitude } else if magnitude == 0 { negative_zero } else { -magnitude }
+  number = if pattern < 0 { -magnitude } else { magnitude }
+  Reading { raw: if magnitude == 0 and pattern != 0 { negative_zero } else { number }, number }
 }
 
 fn to_sign_magnitude(raw: Int, width: Width) -> Int {

@@ -3,32 +3,32 @@ import ../tests/plain
 
 test "fields, worked by hand" {
   frame: [u8; 3] = [0b1010_1111, 0b0000_0001, 0b1000_0000]
-  expect Slot(:big, 0, 1, :unsigned, 3).read(frame) == 1
-  expect Slot(:big, 0, 1, :twos_complement, 3).read(frame) == -1
-  expect Slot(:big, 0, 4, :unsigned, 3).read(frame) == 10
-  expect Slot(:big, 0, 4, :twos_complement, 3).read(frame) == -6
-  expect Slot(:big, 4, 12, :unsigned, 3).read(frame) == 0xf01
-  expect Slot(:big, 15, 9, :twos_complement, 3).read(frame) == -128
+  expect Slot(:big, 0, 1, :unsigned, 3).read(frame).raw == 1
+  expect Slot(:big, 0, 1, :twos_complement, 3).read(frame).raw == -1
+  expect Slot(:big, 0, 4, :unsigned, 3).read(frame).raw == 10
+  expect Slot(:big, 0, 4, :twos_complement, 3).read(frame).raw == -6
+  expect Slot(:big, 4, 12, :unsigned, 3).read(frame).raw == 0xf01
+  expect Slot(:big, 15, 9, :twos_complement, 3).read(frame).raw == -128
 }
 
 test "little fields, worked by hand" {
   frame: [u8; 3] = [0b1010_1110, 0b1000_0001, 0b1000_0000]
-  expect Slot(:little, 0, 1, :unsigned, 3).read(frame) == 0
-  expect Slot(:little, 1, 1, :twos_complement, 3).read(frame) == -1
-  expect Slot(:little, 0, 4, :unsigned, 3).read(frame) == 14
-  expect Slot(:little, 0, 4, :twos_complement, 3).read(frame) == -2
-  expect Slot(:little, 4, 12, :unsigned, 3).read(frame) == 0x81a
-  expect Slot(:little, 15, 9, :twos_complement, 3).read(frame) == -255
+  expect Slot(:little, 0, 1, :unsigned, 3).read(frame).raw == 0
+  expect Slot(:little, 1, 1, :twos_complement, 3).read(frame).raw == -1
+  expect Slot(:little, 0, 4, :unsigned, 3).read(frame).raw == 14
+  expect Slot(:little, 0, 4, :twos_complement, 3).read(frame).raw == -2
+  expect Slot(:little, 4, 12, :unsigned, 3).read(frame).raw == 0x81a
+  expect Slot(:little, 15, 9, :twos_complement, 3).read(frame).raw == -255
 }
 
 test "a sign and a magnitude, worked by hand" {
   frame: [u8; 3] = [0b1010_1110, 0b1000_0001, 0b1000_0000]
-  expect Slot(:big, 0, 4, :sign_magnitude, 3).read(frame) == -2
-  expect Slot(:big, 1, 4, :sign_magnitude, 3).read(frame) == 5
-  expect Slot(:big, 8, 4, :sign_magnitude, 3).read(frame) == negative_zero
-  expect Slot(:little, 0, 4, :sign_magnitude, 3).read(frame) == -6
-  expect Slot(:little, 1, 4, :sign_magnitude, 3).read(frame) == 7
-  expect Slot(:little, 8, 16, :sign_magnitude, 3).read(frame) == -129
+  expect Slot(:big, 0, 4, :sign_magnitude, 3).read(frame).raw == -2
+  expect Slot(:big, 1, 4, :sign_magnitude, 3).read(frame).raw == 5
+  expect Slot(:big, 8, 4, :sign_magnitude, 3).read(frame).raw == negative_zero
+  expect Slot(:little, 0, 4, :sign_magnitude, 3).read(frame).raw == -6
+  expect Slot(:little, 1, 4, :sign_magnitude, 3).read(frame).raw == 7
+  expect Slot(:little, 8, 16, :sign_magnitude, 3).read(frame).raw == -129
 }
 
 test "a sign and a magnitude reach as far below zero as above it" {
@@ -82,7 +82,7 @@ test "every offset and width reads what the plain version does" {
     frame = noise(size, size)
     for sample in [frame, frame.map(byte => ~byte)] {
       every_slot(order, size, (offset, slot) => {
-        expect slot.read(sample) == plain.read(sample, order, offset, slot.width, slot.sign)
+        expect slot.read(sample).raw == plain.read(sample, order, offset, slot.width, slot.sign)
       })
     }
   }
@@ -110,7 +110,7 @@ test "writing what was read restores the field's bits, and no others" {
   every_slot(order, original.size, (offset, slot) => {
     // Every bit starts out wrong.
     var frame = original.map(byte => ~byte)
-    slot.write(slot.read(original), edit frame)
+    slot.write(slot.read(original).raw, edit frame)
     for position in 0..8 * frame.size {
       is_restored = plain.bit(frame, order, position) == plain.bit(original, order, position)
       expect is_restored == (offset <= position < offset + slot.width)
@@ -128,7 +128,7 @@ test "a negative zero is read and written at every offset and width, and stands 
       plain.locate(order, if order == :big { offset } else { offset + slot.width - 1 })
     var sign_alone = [u8(0); 10], written = [u8(0); 10]
     sign_alone[byte] = u8(weight)
-    expect slot.read(sign_alone) == negative_zero and slot.number(negative_zero) == 0
+    expect slot.read(sign_alone) == Reading { raw: negative_zero, number: 0 }
     slot.write(negative_zero, edit written)
     expect written == sign_alone
   })
