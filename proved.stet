@@ -3,7 +3,7 @@
 import ./core/calibration { is_rounded }
 import ./core/occupancy { in_other_order }
 import ./core/polynomial { horner }
-import ./core/slot { bit_at, place_of }
+import ./core/slot { bit_at, number_of, pattern_of, place_of }
 import ./beacon { Field, FieldError, Layout, Order, Record }
 
 // Packing an unpacked raw value is never refused, and gives the original bits, whatever `target`
@@ -125,11 +125,13 @@ proof fn same_bits_same_raw(field: Field, a: [u8], raw_a: Int, b: [u8], raw_b: I
 
   claim raw_a == raw_b
 
+  spec sent_a = pattern_of(raw_a, field.width, field.sign())
+  spec sent_b = pattern_of(raw_b, field.width, field.sign())
   prove every k in 0..field.width {
-    has_bit(u64.wrap(raw_a), k) == has_bit(u64.wrap(raw_b), k)
+    has_bit(u64.wrap(sent_a), k) == has_bit(u64.wrap(sent_b), k)
   } by {
     spec position = field.offset + place_of(field.order, field.width, k)
-    prove bit_at(a, field.order, position) == Int(has_bit(u64.wrap(raw_a), k))
+    prove bit_at(a, field.order, position) == Int(has_bit(u64.wrap(sent_a), k))
   }
 
   slot.bits_decide_raw(raw_a, raw_b, field.width, field.sign())
@@ -159,10 +161,11 @@ pub fn use_with_anything(layout: Layout, name: Str, raw: Int, edit frame: [u8]) 
 pub proof fn value_is_nearest(field: Field, raw: Int, value: Int, other: Int) {
   require field.has_value(raw, value)
 
-  spec exact = sum_of_terms(field.coefficients, raw, 0)
+  spec number = number_of(raw, field.sign())
+  spec exact = sum_of_terms(field.coefficients, number, 0)
   claim (value * field.denominator - exact).abs() <= (other * field.denominator - exact).abs()
 
-  horner_is_sum_of_terms(field.coefficients, raw, 0)
+  horner_is_sum_of_terms(field.coefficients, number, 0)
 }
 
 // Rounding has no bias: a reading below zero is the mirror image of one above it.

@@ -258,19 +258,23 @@ fn to_sign_magnitude(raw: Int, width: Width) -> Int {
   if raw >= 0 { raw } else if raw == negative_zero { sign_bit } else { sign_bit - raw }
 }
 
-// Only one number in a field's range has the field's bits.
+// Only one raw value in a field's range has the field's bits.
 pub proof fn bits_decide_raw(a: Int, b: Int, width: Width, sign: Sign) {
   require sign != :unsigned or width < 64
   require is_in_range(a, width, sign), is_in_range(b, width, sign)
+
+  spec sent_a = pattern_of(a, width, sign)
+  spec sent_b = pattern_of(b, width, sign)
+
   require every k in 0..64 {
-    k >= width or has_bit(u64.wrap(a), k) == has_bit(u64.wrap(b), k)
+    k >= width or has_bit(u64.wrap(sent_a), k) == has_bit(u64.wrap(sent_b), k)
   }
 
   claim a == b
 
-  low_bits_agree(u64.wrap(a), u64.wrap(b), width)
-  prove a == top_bits(u64.wrap(a) <<% (64 - width), width, sign != :unsigned)
-  prove b == top_bits(u64.wrap(b) <<% (64 - width), width, sign != :unsigned)
+  low_bits_agree(u64.wrap(sent_a), u64.wrap(sent_b), width)
+  prove sent_a == top_bits(u64.wrap(sent_a) <<% (64 - width), width, sign != :unsigned)
+  prove sent_b == top_bits(u64.wrap(sent_b) <<% (64 - width), width, sign != :unsigned)
 }
 
 proof fn low_bits_agree(a: u64, b: u64, count: Width) {
