@@ -3,8 +3,8 @@
 import ./core/calibration { is_rounded }
 import ./core/occupancy { in_other_order }
 import ./core/polynomial { horner }
-import ./core/slot { bit_at, number_of, pattern_of, place_of }
-import ./beacon { Field, FieldError, Layout, Order, Record }
+import ./core/slot { Width, bit_at, has_bits, number_of, pattern_of, place_of }
+import ./beacon { Field, FieldError, Layout, Order, Record, negative_zero }
 
 // Packing an unpacked raw value is never refused, and gives the original bits, whatever `target`
 // held before. Its other bits stay as they were.
@@ -100,6 +100,65 @@ pub fn load_in_one_order(frame_size: Size, fields: [Field], order: Order) {
   claim if fails FieldError { problem, .. } { problem is not :shares_bits(_) }
 
   _ = Layout(frame_size, fields)
+}
+
+// The rule for a sign-magnitude field as an operator reads it, with no raw value in between.
+// `magnitude` is the number that the bits after the most significant one make.
+pub fn unpack_sign_magnitude(layout: Layout, index: Int, frame: [u8], magnitude: Int) -> Int {
+  require 0 <= index < layout.fields.size, frame.size == layout.frame_size
+  require layout.fields[index].is_sign_magnitude
+  spec field = layout.fields[index]
+  spec sign_at = if field.order == :big { field.offset } else { field.offset + field.width - 1 }
+  spec magnitude_at = if field.order == :big { field.offset + 1 } else { field.offset }
+  proved require 0 <= magnitude < 1 << (field.width - 1)
+  proved require has_bits(frame, field.order, magnitude_at, field.width - 1, magnitude)
+  spec is_negative = bit_at(frame, field.order, sign_at) == 1
+  spec number = if is_negative { -magnitude } else { magnitude }
+  claim succeeds
+    and is_rounded(result, sum_of_terms(field.coefficients, number, 0), field.denominator)
+
+  var record = layout.new_record()
+  layout.unpack(frame, edit record)
+  spec raw = if is_negative and magnitude == 0 { negative_zero } else { number }
+  spec sent = pattern_of(raw, field.width, :sign_magnitude)
+  proof pattern_has_sign_and_magnitude(sent, field.width, is_negative, magnitude)
+  prove every i in 0..field.width {
+    bit_at(frame, field.order, field.offset + i)
+      == Int(has_bit(u64.wrap(sent), place_of(field.order, field.width, i)))
+  }
+
+  proof same_bits_same_raw(field, frame, record.raw[index], frame, raw)
+  proof horner_is_sum_of_terms(field.coefficients, number, 0)
+  record.values[index]
+}
+
+proof fn pattern_has_sign_and_magnitude(
+  pattern: Int,
+  width: Width,
+  is_negative: Bool,
+  magnitude: Int,
+) {
+  require 0 <= magnitude < 1 << (width - 1)
+  require pattern == if is_negative { magnitude - (1 << (width - 1)) } else { magnitude }
+  claim has_bit(u64.wrap(pattern), width - 1) == is_negative
+  claim every k in 0..64 {
+    if k < width - 1 {
+      has_bit(u64.wrap(pattern), k) == has_bit(u64.wrap(magnitude), k)
+    }
+  }
+}
+
+// Any other field is read as it was before there were sign-magnitude ones. Its raw value is its
+// bits, unsigned or in two's complement, and is never taken for a negative zero.
+pub proof fn other_fields_are_plain(field: Field, frame: [u8], raw: Int, value: Int) {
+  require not field.is_sign_magnitude, 1 <= field.width <= 64
+
+  spec lowest = if field.is_signed { -(1 << (field.width - 1)) } else { 0 }
+  claim field.permits(raw) == (lowest <= raw < lowest + (1 << field.width))
+  claim field.has_raw(frame, raw)
+    == (field.permits(raw) and has_bits(frame, field.order, field.offset, field.width, raw))
+  claim field.has_value(raw, value)
+    == is_rounded(value, horner(field.coefficients, raw, 0), field.denominator)
 }
 
 // Nothing of an earlier frame shows up in a later one's readings.
