@@ -37,7 +37,7 @@ The first line gives the frame's size, and perhaps an order. Each later line is 
 
 - **Names** have to be distinct, and can't have any of these invisible characters: U+0000 to U+001F, U+007F to U+00A0, U+00AD, U+2000 to U+200F, U+2028 to U+202F, U+205F to U+206F, U+3000 and U+FEFF. Nothing beyond that list is caught, such as two letters that look alike.
 - **Offset and width** count bits, in the field's own order. Fields may leave gaps, and those of the same order may overlap.
-- **Sign** is `unsigned`, for 1 to 63 bits, or `signed`, for 1 to 64 bits of two's complement.
+- **Sign** is `unsigned`, for 1 to 63 bits, `signed`, for 1 to 64 bits of two's complement, or `sign-magnitude`, for 1 to 64 bits. See Sign and magnitude below.
 - **Order** is `big` or `little`, and may be left out. See Orders below.
 - **Coefficients** are decimal integers, from the constant term up, and there have to be at least two. `5 3 2 / 16` means (5 + 3·raw + 2·raw²) / 16, `0 1` gives the raw count, and `7 0` is the constant 7. The denominator is a power of two up to 2^62, and is 1 if it's left out.
 
@@ -45,7 +45,7 @@ The polynomial is worked out as `(c2 * raw + c1) * raw + c0`. Each product and s
 
 ## Orders
 - In `big` order, bit 0 is the most significant bit of the first byte, and a field's most significant bit is at its offset.
-- In `little` order, bit 0 is the least significant bit of the first byte, and a field's least significant bit is at its offset. A signed field's sign bit comes last. This is how most microcontrollers send a number.
+- In `little` order, bit 0 is the least significant bit of the first byte, and a field's least significant bit is at its offset. A sign bit comes last. This is how most microcontrollers send a number.
 
 Here is a field of 10 bits at offset 2, in each order. `A` is its most significant bit, and `J` its least. Each byte is drawn with its most significant bit on the left.
 
@@ -72,6 +72,22 @@ In a list, write `Field { name: "count", offset: 0, width: 16, order: :little }`
 
 Fields of the two orders may share a byte, but not a bit. Four `big` bits at offset 0 and four `little` bits at offset 4 are both the high half of the first byte, so the later field is refused, as in `field lo: it shares bits with hi, which has the other order`.
 
+## Sign and magnitude
+A `sign-magnitude` field's most significant bit is its sign, in either order, and its other bits are its magnitude. They stand for the magnitude if the sign bit is 0, and for minus the magnitude if it's 1. So `air_dc 16 16 sign-magnitude 0 1` reads 80 65 as -101. Eight bits stand for -127 to 127, and only those numbers are checked for overflow.
+
+Such a field has two zeros, and both are calibrated as 0. So that `pack` can give the original bits back, the one with its sign bit set has the raw value `beacon.negative_zero`, which is -2^63 at every width. **Look out for it if you do arithmetic on `record.raw`.**
+
+| Bits | Raw value | Value, with the coefficients `0 1` |
+|-|-|-|
+| 05 | 5 | 5 |
+| 85 | -5 | -5 |
+| 00 | 0 | 0 |
+| 80 | `negative_zero` | 0 |
+
+`pack` takes the same raw values, so it refuses -128 for eight bits.
+
+In a list, write `Field { name: "air_dc", offset: 16, width: 16, is_sign_magnitude: true }`. However a layout was loaded, `layout.fields[index].is_sign_magnitude` says whether a field is of this kind. `is_signed` means two's complement, so such a field ignores it, and one from a text has it false.
+
 ## Calls
 | Call | What it does | It fails with |
 |-|-|-|
@@ -84,20 +100,21 @@ Fields of the two orders may share a byte, but not a bit. Four `big` bits at off
 
 A call that fails changes nothing. Two mistakes of the caller's are checked at run time, and panic: a record that was made for a different number of fields, and an index that no field has. And `frame_size` is a `Size`, so a number from outside needs `Size.of` first, or a negative one panics in your call of `Layout.new`.
 
-On one core, bench/ unpacks and calibrates the demo's seven fields in about 30 ns, in either order. A text of 100,000 fields in mixed orders loads in about 50 ms, whatever the size of its frame.
+On one core, bench/ unpacks and calibrates the demo's seven fields in 20 to 30 ns, in either order, and takes about a fifth longer if they're all `sign-magnitude`. A text of 100,000 fields in mixed orders loads in about 50 ms, whatever the size of its frame.
 
 ## What's proved
 - No frame can make an accepted layout overflow 64 bits at any step. Apart from the two mistakes above, no input makes the package panic, short of running out of memory.
 - No accepted layout, however it was loaded, has a field with fewer than two coefficients, or a name with one of the listed invisible characters.
 - No accepted layout, however it was loaded, has a `big` field and a `little` field that share a bit. So packing a field never changes the reading of one that has the other order. Fields of the same order are never refused for overlapping.
 - `Layout.new` always finishes, and accepts exactly the layouts whose fields have distinct names, lie inside the frame, share no bit with a field of the other order, and follow the rules under Layouts. So it never rejects a safe polynomial that has two coefficients or more. When it fails, it names the first field at fault, and a problem that this field really has. If its name has invisible characters, it gives the first of them, ahead of any other problem. A shared bit is reported after the field's name, width and place, and ahead of its calibration, with the first earlier field that it's shared with. For an overflow, it gives the lowest raw value that overflows.
-- `Layout.parse` always finishes. A layout that it returns has the frame size and the fields that the text gives, with the same names, numbers and orders, in the same sequence, and with none dropped or added. It gives a `SyntaxError` exactly when the text can't be read as a frame size and then fields, even if a field is also unsafe. The error has the number of the first line that can't be read, and if the fault is in a field's columns, that field's name. Any other text is accepted or rejected as `Layout.new` would its fields.
+- `Layout.parse` always finishes. A layout that it returns has the frame size and the fields that the text gives, with the same names, numbers, signs and orders, in the same sequence, and with none dropped or added. It gives a `SyntaxError` exactly when the text can't be read as a frame size and then fields, even if a field is also unsafe. The error has the number of the first line that can't be read, and if the fault is in a field's columns, that field's name. Any other text is accepted or rejected as `Layout.new` would its fields.
 - `index_of` finds the one field that has exactly that name, and returns none only if there's no such field.
 - A new record holds a zero raw count and a zero value for each field.
-- `unpack` accepts exactly the frames of the layout's size. Each raw value is the number that the field's bits stand for in its order, and depends on no other bits.
-- Each calibrated value is the polynomial's exact value, rounded to the nearest integer, with halves going away from zero. That's the value of c0 + c1·raw + c2·raw² + …, and it doesn't depend on what the record held before.
-- Packing an unpacked raw value always succeeds on a frame of the right size, gives the field its original bits, and leaves the frame's other bits alone. Unpacking a value that was packed gives that value.
-- `pack` accepts exactly the raw values that the field's width permits, in a frame of the right size. When it refuses a value, the error has that field's name and that value. When it or `unpack` refuses a frame, the error has the right two sizes. A refusal changes neither the frame nor the record.
+- `unpack` accepts exactly the frames of the layout's size. Each raw value is the number that the field's bits stand for in its order, or `negative_zero` for a negative zero, and depends on no other bits.
+- Each calibrated value is the polynomial's exact value, rounded to the nearest integer, with halves going away from zero. That's the value of c0 + c1·raw + c2·raw² + …, with a negative zero taken as 0, and it doesn't depend on what the record held before.
+- In either order, a `sign-magnitude` field's value is that of its polynomial at its magnitude, or at minus its magnitude if its sign bit is set. It's refused for overflow only if one of those numbers overflows. No other field's raw value is ever taken for a negative zero.
+- Packing an unpacked raw value always succeeds on a frame of the right size, gives the field its original bits, even those of a negative zero, and leaves the frame's other bits alone. Unpacking a value that was packed gives that value.
+- `pack` accepts exactly the raw values that the field's width and sign permit, in a frame of the right size. When it refuses a value, the error has that field's name and that value. When it or `unpack` refuses a frame, the error has the right two sizes. A refusal changes neither the frame nor the record.
 - `unpack`, which also calibrates, never allocates or frees memory, even when it refuses a frame.
 
 ## Where the proofs stop
