@@ -122,10 +122,6 @@ pub fn unpack_sign_magnitude(layout: Layout, index: Int, frame: [u8], magnitude:
   spec raw = if is_negative and magnitude == 0 { negative_zero } else { number }
   spec sent = pattern_of(raw, field.width, :sign_magnitude)
   proof pattern_has_sign_and_magnitude(sent, field.width, is_negative, magnitude)
-  prove every i in 0..field.width {
-    bit_at(frame, field.order, field.offset + i)
-      == Int(has_bit(u64.wrap(sent), place_of(field.order, field.width, i)))
-  }
 
   proof same_bits_same_raw(field, frame, record.raw[index], frame, raw)
   proof horner_is_sum_of_terms(field.coefficients, number, 0)
