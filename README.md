@@ -103,22 +103,40 @@ A call that fails changes nothing. Two mistakes of the caller's are checked at r
 On one core, bench/ unpacks and calibrates the demo's seven fields in 20 to 30 ns, in either order, and takes about a fifth longer if they're all `sign-magnitude`. A text of 100,000 fields in mixed orders loads in about 50 ms, whatever the size of its frame.
 
 ## What's proved
-- No frame can make an accepted layout overflow 64 bits at any step. Apart from the two mistakes above, no input makes the package panic, short of running out of memory.
-- No accepted layout, however it was loaded, has a field with fewer than two coefficients, or a name with one of the listed invisible characters.
-- No accepted layout, however it was loaded, has a `big` field and a `little` field that share a bit. So packing a field never changes the reading of one that has the other order. Fields of the same order are never refused for overlapping.
-- `Layout.new` always finishes, and accepts exactly the layouts whose fields have distinct names, lie inside the frame, share no bit with a field of the other order, and follow the rules under Layouts. So it never rejects a safe polynomial that has two coefficients or more. When it fails, it names the first field at fault, and a problem that this field really has. If its name has invisible characters, it gives the first of them, ahead of any other problem. A shared bit is reported after the field's name, width and place, and ahead of its calibration, with the first earlier field that it's shared with. For an overflow, it gives the lowest raw value that overflows.
-- `Layout.parse` always finishes. A layout that it returns has the frame size and the fields that the text gives, with the same names, numbers, signs and orders, in the same sequence, and with none dropped or added. It gives a `SyntaxError` exactly when the text can't be read as a frame size and then fields, even if a field is also unsafe. The error has the number of the first line that can't be read, and if the fault is in a field's columns, that field's name. Any other text is accepted or rejected as `Layout.new` would its fields.
-- `index_of` finds the one field that has exactly that name, and returns none only if there's no such field.
-- A new record holds a zero raw count and a zero value for each field.
-- `unpack` accepts exactly the frames of the layout's size. Each raw value is the number that the field's bits stand for in its order, or `negative_zero` for a negative zero, and depends on no other bits.
-- Each calibrated value is the polynomial's exact value, rounded to the nearest integer, with halves going away from zero. That's the value of c0 + c1·raw + c2·raw² + …, with a negative zero taken as 0, and it doesn't depend on what the record held before.
-- In either order, a `sign-magnitude` field's value is that of its polynomial at its magnitude, or at minus its magnitude if its sign bit is set. It's refused for overflow only if one of those numbers overflows. No other field's raw value is ever taken for a negative zero.
-- Packing an unpacked raw value always succeeds on a frame of the right size, gives the field its original bits, even those of a negative zero, and leaves the frame's other bits alone. Unpacking a value that was packed gives that value.
-- `pack` accepts exactly the raw values that the field's width and sign permit, in a frame of the right size. When it refuses a value, the error has that field's name and that value. When it or `unpack` refuses a frame, the error has the right two sizes. A refusal changes neither the frame nor the record.
+Safety:
+- No frame can make an accepted layout overflow 64 bits at any step.
+- No input makes the package panic, apart from the caller's two mistakes under Calls.
 - `unpack`, which also calibrates, never allocates or frees memory, even when it refuses a frame.
 
+Loading, from a list or a text:
+- Loading always finishes.
+- A list of fields is accepted exactly when they follow the rules under Layouts, lie inside the frame, and no `big` field shares a bit with a `little` one. So no accepted layout has a repeated name, a name with a listed invisible character, or a field with fewer than two coefficients. Fields of the same order are never refused for overlapping.
+- A field is refused for overflow only if a step of its polynomial overflows at a number that its bits can stand for. The error gives the lowest such number.
+- A `FieldError` names the first field at fault, and a problem that this field really has.
+- An invisible character is reported ahead of a field's other problems, and the error gives the first one in the name.
+- A shared bit is reported if the field's name, width and place are good, even if its calibration isn't. The error names the first field that it's shared with.
+
+Reading a text:
+- The layout has just the frame size and the fields that the text gives, in the same sequence, with the same names, numbers, signs and orders. They're accepted or refused as the same list would be.
+- You get a `SyntaxError` exactly when the text can't be read as a frame size and then fields, even if a field is also unsafe. It has the number of the first line that can't be read, and the field's name if the fault is in a field's columns.
+
+Unpacking:
+- `index_of` finds the one field that has exactly that name, and returns none only if there's no such field.
+- A new record holds a zero raw value and a zero calibrated value for each field.
+- `unpack` accepts exactly the frames of the layout's size.
+- A field's raw value is the number that its bits stand for, in its order. For a `sign-magnitude` field, that's the magnitude, or minus the magnitude if the sign bit is set. The one exception is such a field's negative zero, whose raw value is `negative_zero`.
+- A field's calibrated value is its polynomial's exact value at that number, rounded to the nearest integer, with halves going away from zero. A negative zero counts as 0.
+- Neither value depends on any other bits, or on what the record held before.
+
+Packing:
+- `pack` accepts exactly the raw values that the field's width and sign permit, in a frame of the right size.
+- In such a frame, packing an unpacked raw value always succeeds, and gives the field its original bits, even those of a negative zero. Unpacking a value that was packed gives that value.
+- Packing leaves the frame's other bits alone, so it never changes the reading of a field of the other order. It can change that of an overlapping field of the same order.
+- When `pack` or `unpack` refuses, neither the frame nor the record changes. The error has the right two sizes, or the field's name and the refused value.
+
 ## Where the proofs stop
-- They assume that Stet's own libraries are right, and that memory doesn't run out. The claims about a layout's text split it into lines and words, and look for stray line breaks, with the same calls as the code does.
+- They assume that Stet's own libraries are right, and that memory doesn't run out.
+- What's proved about a text starts from its lines and words. Splitting it into those, dropping its comments and finding stray line breaks are only tested.
 - That `unpack` never allocates or frees is checked on this project's own build. To have it checked in your program too, put `claim never allocates` and `claim never frees` on your function that calls `unpack`. A JavaScript build doesn't check them.
 - Loading is proved to finish, but not to be quick. The slowest kind of field that's known is a parabola whose peak just touches the limit, which takes about 15 ms. bench/ times one.
 - Nothing checks that a layout matches the transmitter, or that a record is read with the layout that filled it.
@@ -126,7 +144,7 @@ On one core, bench/ unpacks and calibrates the demo's seven fields in 20 to 30 n
 ## What's only tested
 - That a layout's text is split as an operator would expect, with any mix of spaces, tabs, comments, LF and CR LF, and that no other line break can hide a field.
 - The reason that a `SyntaxError` gives.
-- Which problem is reported for a field that has several, if its name isn't at fault and it shares no bit with the other order.
+- Which problem is reported for a field that has several, unless it's an invisible character, a repeated name or a shared bit.
 - The wording of errors.
 - That a polynomial with a peak at the limit is checked promptly, and that 100,000 fields in mixed orders load in under a second.
 
