@@ -516,3 +516,56 @@ test "sign-magnitude is one word in lower case, and stands in place of signed" {
 test "sign-magnitude is a good name for a field" {
   expect first_value("frame 1 byte\nsign-magnitude 0 8 signed 0 1", [0x81]) == -127
 }
+
+// A layout for two bytes whose only field is on line 2.
+fn with_line(line: Str) -> Text { "frame 2 bytes\n{line}" }
+
+const divides_all =
+  "the denominator divides every coefficient, so if you mean that, put a space before the `/`"
+
+test "a fraction that looks like one coefficient is refused" {
+  ending = each(
+    "unsigned -40 1/2",
+    "unsigned -40 1/ 2",
+    "unsigned 0 5 1/4",
+    "unsigned 5 0 0/4",
+    "signed little -40 1/2",
+    "unsigned -40 1/3",
+    "unsigned -40 1/2 1/4",
+  )
+
+  text = with_line("t 0 16 {ending}")
+  expect Layout.parse(text) fails SyntaxError { line_number: 2, name: some("t"), .. }
+  expect error_in(text) == "line 2: field t: {divides_all}"
+}
+
+test "such a fraction is reported ahead of an unsafe field above it" {
+  expect error_in(with_line("a 0 99 unsigned 0 1\nt 0 16 unsigned -40 1/2"))
+    == "line 3: field t: {divides_all}"
+}
+
+test "a slash is welcome after a space, after zeros and one coefficient, or in a name" {
+  (line, value) = each(
+    ("t 0 16 unsigned -80 1 / 2", 10),
+    ("t 0 16 unsigned -80 1 /2", 10),
+    ("t 0 16 unsigned -80 1\t/2", 10),
+    ("t 0 16 unsigned -40 1 / 2", 30),
+    ("t 0 16 unsigned 0 1/2", 50),
+    ("t 0 16 unsigned 0 0 1/4", 2500),
+    ("t 0 16 unsigned -0 +0 1/4", 2500),
+    ("t 0 16 unsigned -40 1  # not 1/2", 60),
+    ("wind_m/s 0 16 unsigned 5 1", 105),
+  )
+
+  expect first_value(with_line(line), [0x00, 0x64]) == value
+}
+
+test "a fraction alone has too few coefficients" {
+  expect error_in(with_line("t 0 16 unsigned 1/4"))
+    == "field t: it needs at least two coefficients, the constant term first"
+}
+
+test "a list may have any coefficients over a denominator" {
+  field = Field { name: "t", offset: 0, width: 16, coefficients: [-40, 1], denominator: 2 }
+  expect unpacked(Layout(2, [field]), [0x00, 0x64]).values == [30]
+}
