@@ -261,9 +261,18 @@ spec fn describes_rest(columns: [Str], fraction: Str, field: Field) -> Bool {
     and (every power, word in coefficients { parsed_int(word) == field.coefficients[power] })
     and if denominator is some(word) {
       parsed_int(word.trim()) == field.denominator
+        and has_one_meaning(numerator, field.coefficients)
     } else {
       field.denominator == 1
     }
+}
+
+// Whether a `/` after this text stands apart, or else could as well divide the last coefficient
+// alone as all of them.
+spec fn has_one_meaning(numerator: Str, coefficients: [Int]) -> Bool {
+  numerator.size == 0
+    or numerator[numerator.size - 1].is_space()
+    or every power in 0..coefficients.size - 1 { coefficients[power] == 0 }
 }
 
 spec fn describes_sign(word: Str, field: Field) -> Bool {

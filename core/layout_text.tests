@@ -569,3 +569,22 @@ test "a list may have any coefficients over a denominator" {
   field = Field { name: "t", offset: 0, width: 16, coefficients: [-40, 1], denominator: 2 }
   expect unpacked(Layout(2, [field]), [0x00, 0x64]).values == [30]
 }
+
+type Small = Int where -2 <= it <= 2
+
+// To an operator, `a b/4` is a + b/4 * raw, which is `4a b / 4`.
+test "a fraction loads exactly when it would read as it looks" (
+  constant: Small,
+  middle: List<Small>,
+  top: Small,
+) {
+  earlier = [constant] + middle.first_items(3)
+  fraction = "{earlier.map(n => "{n}").join(" ")} {top}/{each("", " ")}4"
+  as_it_looks = earlier.map(n => 4 * n) + [top]
+  text = "frame 1 byte\nt 0 8 signed {each("", "little ")}{fraction}"
+  if as_it_looks == earlier + [top] {
+    expect Layout.parse(text).fields[0].coefficients == as_it_looks
+  } else {
+    expect Layout.parse(text) fails SyntaxError { line_number: 2, name: some("t"), .. }
+  }
+}
