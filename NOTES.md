@@ -5,16 +5,17 @@
 
 ## Rules that must always hold
 1. Once a layout is accepted, no frame can make its calibration overflow 64 bits, at any step.
-2. A layout that can't be used safely is rejected when it's loaded, and the error names the field. A safe one isn't turned away. A field counts as one that can't be used safely if it has fewer than two coefficients, has an invisible character in its name, or shares a bit with an earlier field of the other order.
+2. A layout that can't be used safely is rejected when it's loaded, and the error names the field. A safe one isn't turned away. A field counts as one that can't be used safely if it has fewer than two coefficients, has an invisible character in its name, or shares a bit with an earlier field of the other order. The one exception is a text that rule 12 refuses.
 3. A calibrated value is the exact value of the polynomial, rounded to the nearest whole number, with halves going away from zero.
 4. In either order, a field's raw value comes from exactly its own bits, and never from outside the frame.
 5. In either order, packing an unpacked raw value gives the original bits, and disturbs no others. That includes a `sign-magnitude` field's negative zero.
 6. Unpacking and calibrating a frame never allocates or frees memory.
 7. No accepted layout, however it was loaded, has a field with fewer than two coefficients, or a name with one of the invisible characters that README.md lists.
 8. No accepted layout, however it was loaded, has a `big` field and a `little` field that share a bit.
-9. A layout that gives no order is `big` throughout, so one that was written before there were orders still loads, and gives the same readings.
+9. A layout that gives no order is `big` throughout, so one that was written before there were orders still loads, and gives the same readings, unless rule 12 refuses it.
 10. In either order, a `sign-magnitude` field's value is the exact, rounded value of its polynomial at the number that its bits stand for. That's the magnitude if the most significant bit is 0, and minus the magnitude if it's 1.
-11. A field is `sign-magnitude` only if its line or its list says so, so a layout that was written before there were such fields still loads, and gives the same readings.
+11. A field is `sign-magnitude` only if its line or its list says so, so a layout that was written before there were such fields still loads, and gives the same readings, unless rule 12 refuses it.
+12. No accepted text has a `/` that touches the coefficient before it, if an earlier coefficient isn't 0. This doesn't apply to lists.
 
 ## Other rules
 - "64 bits" means -2^63 to 2^63 - 1, for raw values too. The steps that have to fit are those of Horner's rule, so a numerator has to fit before it's divided, even if the quotient would.

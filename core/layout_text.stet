@@ -156,7 +156,7 @@ fn parse_rest(columns: [Str], fraction: Str, order: Order) -> Field fails BadCol
   }
 
   (numerator, denominator) = fraction.cut('/')
-  Field {
+  var field = Field {
     name,
     offset: parse_number(offset, "offset"),
     width: parse_number(width, "width"),
@@ -164,11 +164,25 @@ fn parse_rest(columns: [Str], fraction: Str, order: Order) -> Field fails BadCol
     is_sign_magnitude: sign == "sign-magnitude",
     order,
     coefficients: numerator.words().map(word => parse_number(word, "coefficient")),
-    denominator: if denominator is some(word) {
-      parse_number(word.trim(), "denominator")
-    } else {
-      1
-    },
+  }
+
+  if denominator is some(word) {
+    check_slash(numerator, field.coefficients)
+    field.denominator = parse_number(word.trim(), "denominator")
+  }
+
+  field
+}
+
+// `-40 1/2` looks like an offset of -40 and a scale of a half, but the 2 would divide the -40 too.
+fn check_slash(numerator: Str, coefficients: [Int]) fails BadColumn {
+  claim succeeds == has_one_meaning(numerator, coefficients)
+
+  touches = numerator.bytes.last() is some(byte) and not byte.is_space()
+  if touches and coefficients.find_where(c => c != 0) is some(at) and at < coefficients.size - 1 {
+    fail BadColumn {
+      reason: "the denominator divides every coefficient, so if you mean that, put a space before the `/`",
+    }
   }
 }
 

@@ -13,7 +13,7 @@ test "a layout with comments, blank lines and uneven spacing" {
     frame 4 bytes  # without the checksum
 
     battery_mv  0  12 unsigned  0 6600 / 4096
-      wind_m/s\t12\t8\tsigned\t-1 +2 3/8  # gusts
+      wind_m/s\t12\t8\tsigned\t-1 +2 3 /8  # gusts
     frame 20 4 unsigned 0 1
     """)
 
@@ -528,6 +528,7 @@ test "a fraction that looks like one coefficient is refused" {
     "unsigned -40 1/2",
     "unsigned -40 1/ 2",
     "unsigned 0 5 1/4",
+    "unsigned -1 0/4",
     "unsigned 5 0 0/4",
     "signed little -40 1/2",
     "unsigned -40 1/3",
