@@ -589,3 +589,37 @@ test "a fraction loads exactly when it would read as it looks" (
     expect Layout.parse(text) fails SyntaxError { line_number: 2, name: some("t"), .. }
   }
 }
+
+fn leading_zero_in(coefficient: Str) -> Text {
+  "the coefficient `{coefficient}` begins with 0, so write a number without spaces or leading zeros"
+}
+
+test "a coefficient with a leading zero is refused" {
+  (ending, coefficient) = each(
+    ("0 1 000 / 1024", "000"),
+    ("0 1 000/1024", "000"),
+    ("0 6 050", "050"),
+    ("-01 1", "-01"),
+    ("+01 1", "+01"),
+    ("00 1", "00"),
+    ("little 0 1 002 003", "002"),
+  )
+
+  text = with_line("v 0 16 unsigned {ending}")
+  expect Layout.parse(text) fails SyntaxError { line_number: 2, name: some("v"), .. }
+  expect error_in(text) == "line 2: field v: {leading_zero_in(coefficient)}"
+}
+
+test "other numbers may have leading zeros" {
+  expect first_value("frame 02 bytes\nv 000 016 unsigned -0 1000 / 01024", [0x08, 0x00]) == 2000
+}
+
+test "a group of thousands that doesn't begin with 0 is another coefficient" {
+  expect first_value(with_line("v 0 16 unsigned 0 6 600 / 4096"), [0x08, 0x00]) == 614403
+}
+
+test "a word that begins with 0 but isn't a number is reported as that" {
+  word = each("0x10", "0.5", "01.5", "0_1")
+  expect error_in(with_line("v 0 16 unsigned 0 {word}"))
+    == "line 2: field v: the coefficient `{word}` isn't a signed 64-bit integer"
+}
