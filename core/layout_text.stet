@@ -272,13 +272,19 @@ spec fn describes_rest(columns: [Str], fraction: Str, field: Field) -> Bool {
     and parsed_int(columns[2]) == field.width
     and describes_sign(columns[3], field)
     and coefficients.size == field.coefficients.size
-    and (every power, word in coefficients { parsed_int(word) == field.coefficients[power] })
+    and (every power, word in coefficients { is_written_as(field.coefficients[power], word) })
     and if denominator is some(word) {
       parsed_int(word.trim()) == field.denominator
         and has_one_meaning(numerator, field.coefficients)
     } else {
       field.denominator == 1
     }
+}
+
+// Whether the word is this coefficient, with one digit or else with a first that isn't 0.
+spec fn is_written_as(coefficient: Int, word: Str) -> Bool {
+  digits = word.bytes[Int(word.starts_with("-") or word.starts_with("+"))..]
+  parsed_int(word) == coefficient and not (digits.size >= 2 and digits[0] == '0')
 }
 
 // Whether a `/` after this text stands apart, or else could as well divide the last coefficient

@@ -623,3 +623,19 @@ test "a word that begins with 0 but isn't a number is reported as that" {
   expect error_in(with_line("v 0 16 unsigned 0 {word}"))
     == "line 2: field v: the coefficient `{word}` isn't a signed 64-bit integer"
 }
+
+type Group = Int where 0 <= it <= 999
+
+test "a number with spaces between its thousands loads only if no digit is lost" (
+  first: Group,
+  rest: List<Group>,
+) {
+  sign = each("", "+", "-")
+  groups = ["{first}"] + rest.first_items(3).map(group => group.zero_pad(3))
+  text = "frame 1 byte\nv 0 1 unsigned 0 {sign}{groups.join(" ")}"
+  if rest.first_items(3).all(group => group >= 100) {
+    expect Layout.parse(text).fields[0].coefficients[1..].map(n => "{n.abs()}") == groups
+  } else {
+    expect Layout.parse(text) fails SyntaxError { line_number: 2, name: some("v"), .. }
+  }
+}
