@@ -15,7 +15,7 @@
 9. A layout that gives no order is `big` throughout, so one that was written before there were orders still loads, and gives the same readings, unless rule 12 refuses it.
 10. In either order, a `sign-magnitude` field's value is the exact, rounded value of its polynomial at the number that its bits stand for. That's the magnitude if the most significant bit is 0, and minus the magnitude if it's 1.
 11. A field is `sign-magnitude` only if its line or its list says so, so a layout that was written before there were such fields still loads, and gives the same readings, unless rule 12 refuses it.
-12. No accepted text has a `/` that touches the coefficient before it, if an earlier coefficient isn't 0. This doesn't apply to lists.
+12. No accepted text has a `/` that touches the coefficient before it, if an earlier coefficient isn't 0. Nor has it a coefficient of two or more digits whose first is 0. This doesn't apply to lists.
 
 ## Other rules
 - "64 bits" means -2^63 to 2^63 - 1, for raw values too. The steps that have to fit are those of Horner's rule, so a numerator has to fit before it's divided, even if the quotient would.
@@ -25,6 +25,7 @@
 - A layout's text is read to its end before any field is checked, so a line that can't be read is reported ahead of an unsafe field above it.
 - A layout's text may have Windows line endings and a byte order mark. Any other line break (a lone carriage return, a vertical tab, a form feed, U+0085, U+2028 or U+2029) is a `SyntaxError`, even in a comment. But carriage returns and form feeds at the start or the end of a line are ignored.
 - An order is a whole word in lower case, and a line with a misspelled or second one can't be read. The rest of a field's line is read as if the order weren't there. So `a 0 8 signed little` can't be read, `a 0 8 signed little / 4` has too few coefficients, and `little/4` isn't an order.
+- A line's coefficients are read from the left, then its `/`, then its denominator, and the first fault is reported. A word that isn't a 64-bit integer, such as `0x10` or `01.5`, is reported as that, and not for its leading zero.
 - `big`, `little` and `sign-magnitude` may be the names of fields.
 - A `sign-magnitude` field of one bit has a sign and no magnitude, so it always stands for 0.
 - A layout with no fields is accepted.

@@ -41,6 +41,7 @@ The first line gives the frame's size, and perhaps an order. Each later line is 
 - **Order** is `big` or `little`, and may be left out. See Orders below.
 - **Coefficients** are decimal integers, from the constant term up, and there have to be at least two. `5 3 2 / 16` means (5 + 3·raw + 2·raw²) / 16, `0 1` gives the raw count, and `7 0` is the constant 7. The denominator is a power of two up to 2^62, and is 1 if it's left out.
 - **The denominator divides every coefficient.** So for an offset of -40 and a scale of 1/2, write `-80 1 / 2`. `-40 1/2` would look like that and mean something else, so a line can't be read if its `/` touches the last coefficient and an earlier one isn't 0. `0 1/2` is fine, and so is any `/` with a space or a tab before it.
+- **Write numbers without spaces.** A line can't be read if a coefficient has a leading zero, which catches `1 000` and `6 050`. But `6 600` can't be told from two coefficients, so it loads as 6 and 600. Other numbers may have leading zeros.
 
 The polynomial is worked out as `(c2 * raw + c1) * raw + c0`. Each product and sum has to fit a signed 64-bit integer, for every raw value that the width permits. Otherwise you get an error such as `field depth_mm: calibrating the raw value 2097152 would overflow 64 bits`.
 

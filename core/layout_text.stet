@@ -163,7 +163,7 @@ fn parse_rest(columns: [Str], fraction: Str, order: Order) -> Field fails BadCol
     is_signed: sign == "signed",
     is_sign_magnitude: sign == "sign-magnitude",
     order,
-    coefficients: numerator.words().map(word => parse_number(word, "coefficient")),
+    coefficients: numerator.words().map(word => parse_coefficient(word)),
   }
 
   if denominator is some(word) {
@@ -172,6 +172,22 @@ fn parse_rest(columns: [Str], fraction: Str, order: Order) -> Field fails BadCol
   }
 
   field
+}
+
+// A leading zero is the one sign that a number such as `1 000` has been split in two.
+fn parse_coefficient(word: Str) -> Int fails BadColumn {
+  claim if succeeds { is_written_as(result, word) }
+  claim if fails {
+    every coefficient: Int { not is_written_as(coefficient, word) }
+  }
+
+  coefficient = parse_number(word, "coefficient")
+  if word.bytes is ['0', _, ..] | ['+' | '-', '0', _, ..] {
+    advice = "write a number without spaces or leading zeros"
+    fail BadColumn { reason: "the coefficient `{word}` begins with 0, so {advice}" }
+  }
+
+  coefficient
 }
 
 // `-40 1/2` looks like an offset of -40 and a scale of a half, but the 2 would divide the -40 too.
