@@ -163,7 +163,7 @@ fn parse_rest(columns: [Str], fraction: Str, order: Order) -> Field fails BadCol
     is_signed: sign == "signed",
     is_sign_magnitude: sign == "sign-magnitude",
     order,
-    coefficients: numerator.words().map(word => parse_coefficient(word)),
+    coefficients: parse_coefficients(numerator),
   }
 
   if denominator is some(word) {
@@ -172,6 +172,21 @@ fn parse_rest(columns: [Str], fraction: Str, order: Order) -> Field fails BadCol
   }
 
   field
+}
+
+fn parse_coefficients(numerator: Str) -> List<Int> fails BadColumn {
+  claim if succeeds { describes_coefficients(numerator, result) }
+  claim if succeeds {
+    every other: List<Int> {
+      if describes_coefficients(numerator, other) { other == result }
+    }
+  }
+
+  claim if fails {
+    every other: List<Int> { not describes_coefficients(numerator, other) }
+  }
+
+  numerator.words().map(word => parse_coefficient(word))
 }
 
 // A leading zero is the one sign that a number such as `1 000` has been split in two.
@@ -282,19 +297,23 @@ spec fn describes_field(columns: [Str], frame_order: Order, field: Field) -> Boo
 spec fn describes_rest(columns: [Str], fraction: Str, field: Field) -> Bool {
   if columns.size != 5 { return false }
   (numerator, denominator) = fraction.cut('/')
-  coefficients = numerator.words().list()
   columns[0] == field.name
     and parsed_int(columns[1]) == field.offset
     and parsed_int(columns[2]) == field.width
     and describes_sign(columns[3], field)
-    and coefficients.size == field.coefficients.size
-    and (every power, word in coefficients { is_written_as(field.coefficients[power], word) })
+    and describes_coefficients(numerator, field.coefficients)
     and if denominator is some(word) {
       parsed_int(word.trim()) == field.denominator
         and has_one_meaning(numerator, field.coefficients)
     } else {
       field.denominator == 1
     }
+}
+
+spec fn describes_coefficients(numerator: Str, coefficients: [Int]) -> Bool {
+  words = numerator.words().list()
+  words.size == coefficients.size
+    and every power, word in words { is_written_as(coefficients[power], word) }
 }
 
 // Whether the word is this coefficient, with one digit or else with a first that isn't 0.
