@@ -387,6 +387,7 @@ test "random layouts unpack as the plain version does" {
         number = plain.read_number(frame, field.order, field.offset, field.width, field.sign())
         numerator = plain.evaluate(field.coefficients, number) else panic("{field} overflows")
         expect record.raw[index] == raw
+        expect record.counts()[index] == number
         expect record.values[index] == plain.round(numerator, field.denominator)
       }
     }

@@ -144,6 +144,19 @@ proof fn pattern_has_sign_and_magnitude(
   }
 }
 
+// Whatever the frame, what a program does its arithmetic on is no further from zero than the
+// field's bits can count, and getting it doesn't touch the heap.
+pub fn unpack_number(layout: Layout, index: Int, frame: [u8], edit record: Record) -> Int {
+  require 0 <= index < layout.fields.size, record.raw.size == layout.fields.size
+  spec field = layout.fields[index]
+  claim never allocates
+  claim never frees
+  claim if succeeds { result.abs() < 1 << field.width }
+
+  layout.unpack(frame, edit record)
+  record.raw[index]
+}
+
 // Any other field is read as it was before there were sign-magnitude ones. Its raw value is its
 // bits, unsigned or in two's complement, and is never taken for a negative zero.
 pub proof fn other_fields_are_plain(field: Field, frame: [u8], raw: Int, value: Int) {
