@@ -1,7 +1,7 @@
 # Notes
 
 ## Open questions
-- What should the raw value of a negative zero be? A `sign-magnitude` field has two zeros, such as 00 and 80 in 8 bits. If both unpacked as the raw value 0, packing couldn't give 80 back, which SPEC.md and rule 5 require. So a negative zero has a raw value of its own, `negative_zero`, and is calibrated as 0. That's -2^63 at every width, since it's the only integer that a field of 64 bits has to spare. A program that does its own arithmetic on `record.raw` has to look out for it. If you'd rather have 0 there, rule 5 needs an exception.
+None.
 
 ## Rules that must always hold
 1. Once a layout is accepted, no frame can make its calibration overflow 64 bits, at any step.
@@ -16,6 +16,7 @@
 10. In either order, a `sign-magnitude` field's value is the exact, rounded value of its polynomial at the number that its bits stand for. That's the magnitude if the most significant bit is 0, and minus the magnitude if it's 1.
 11. A field is `sign-magnitude` only if its line or its list says so, so a layout that was written before there were such fields still loads, and gives the same readings, unless rule 12 refuses it.
 12. No accepted text has a `/` that touches the coefficient before it, if an earlier coefficient isn't 0. Nor has it a coefficient of two or more digits whose first is 0. This doesn't apply to lists.
+13. A field's plain number is the number that its bits stand for, and getting it never allocates or frees memory.
 
 ## Other rules
 - "64 bits" means -2^63 to 2^63 - 1, for raw values too. The steps that have to fit are those of Horner's rule, so a numerator has to fit before it's divided, even if the quotient would.

@@ -25,10 +25,15 @@ fn main() {
       continue
     }
 
-    Console.print("{record.raw[water]} counts is {record.values[water]}")  // -4 counts is -13
+    Console.print("{record.numbers[water]} counts is {record.values[water]}")  // -4 counts is -13
   }
 }
 ```
+
+A record has three lists, each with an item for every field:
+- `record.values` has the calibrated values.
+- `record.numbers` has the plain numbers that the bits stand for, before calibration. **Do any arithmetic of your own on these.**
+- `record.raw` has the raw counts, to give to `pack`. They're the same as the plain numbers, except for a negative zero. See Sign and magnitude below.
 
 demo/ has a longer example, which `stet run demo/main.stet` builds and runs.
 
@@ -77,14 +82,14 @@ Fields of the two orders may share a byte, but not a bit. Four `big` bits at off
 ## Sign and magnitude
 A `sign-magnitude` field's most significant bit is its sign, in either order, and its other bits are its magnitude. They stand for the magnitude if the sign bit is 0, and for minus the magnitude if it's 1. So `air_dc 16 16 sign-magnitude 0 1` reads 80 65 as -101. Eight bits stand for -127 to 127, and only those numbers are checked for overflow.
 
-Such a field has two zeros, and both are calibrated as 0. So that `pack` can give the original bits back, the one with its sign bit set has the raw value `beacon.negative_zero`, which is -2^63 at every width. **Look out for it if you do arithmetic on `record.raw`.**
+Such a field has two zeros, and both have the plain number 0, and are calibrated as 0. So that `pack` can give the original bits back, the one with its sign bit set has the raw value `beacon.negative_zero`, which is -2^63 at every width. So do arithmetic on `record.numbers`, and not on `record.raw`.
 
-| Bits | Raw value | Value, with the coefficients `0 1` |
-|-|-|-|
-| 05 | 5 | 5 |
-| 85 | -5 | -5 |
-| 00 | 0 | 0 |
-| 80 | `negative_zero` | 0 |
+| Bits | Raw value | Plain number | Value, with the coefficients `7 2` |
+|-|-|-|-|
+| 05 | 5 | 5 | 17 |
+| 85 | -5 | -5 | -3 |
+| 00 | 0 | 0 | 7 |
+| 80 | `negative_zero` | 0 | 7 |
 
 `pack` takes the same raw values, so it refuses -128 for eight bits.
 
@@ -95,9 +100,9 @@ In a list, write `Field { name: "air_dc", offset: 16, width: 16, is_sign_magnitu
 |-|-|-|
 | `Layout.parse(text)` | Loads a layout from text | `SyntaxError`, `FieldError` |
 | `Layout.new(frame_size, fields)` | Loads one from a list of `Field` | `FieldError` |
-| `layout.index_of(name)` | Finds a field's index in `layout.fields`, `record.raw` and `record.values`, or returns none | |
+| `layout.index_of(name)` | Finds a field's index in `layout.fields` and in a record's lists, or returns none | |
 | `layout.new_record()` | Allocates a record | |
-| `layout.unpack(frame, edit record)` | Fills `record.raw` and `record.values` | `WrongFrameSize` |
+| `layout.unpack(frame, edit record)` | Fills `record.raw`, `record.numbers` and `record.values` | `WrongFrameSize` |
 | `layout.pack(index, raw, edit frame)` | Writes one field's raw count into a frame, in that field's order | `WrongFrameSize`, `RawOutOfRange` |
 
 A call that fails changes nothing. Two mistakes of the caller's are checked at run time, and panic: a record that was made for a different number of fields, and an index that no field has. And `frame_size` is a `Size`, so a number from outside needs `Size.of` first, or a negative one panics in your call of `Layout.new`.
@@ -108,7 +113,7 @@ On one core, bench/ unpacks and calibrates the demo's seven fields in 20 to 30 n
 Safety:
 - No frame can make an accepted layout overflow 64 bits at any step.
 - No input makes the package panic, apart from the caller's two mistakes under Calls.
-- `unpack`, which also calibrates, never allocates or frees memory, even when it refuses a frame.
+- `unpack`, which also calibrates, never allocates or frees memory, even when it refuses a frame. Nor does getting a plain number from the record.
 
 Loading, from a list or a text:
 - Loading always finishes.
@@ -124,11 +129,12 @@ Reading a text:
 
 Unpacking:
 - `index_of` finds the one field that has exactly that name, and returns none only if there's no such field.
-- A new record holds a zero raw value and a zero calibrated value for each field.
+- A new record holds 0 as each field's raw value, plain number and calibrated value.
 - `unpack` accepts exactly the frames of the layout's size.
-- A field's raw value is the number that its bits stand for, in its order. For a `sign-magnitude` field, that's the magnitude, or minus the magnitude if the sign bit is set. The one exception is such a field's negative zero, whose raw value is `negative_zero`.
-- A field's calibrated value is its polynomial's exact value at that number, rounded to the nearest integer, with halves going away from zero. A negative zero counts as 0.
-- Neither value depends on any other bits, or on what the record held before.
+- A field's plain number is the number that its bits stand for, in its order. For a `sign-magnitude` field, that's the magnitude, or minus the magnitude if the sign bit is set, so it's 0 for a negative zero.
+- A field's raw value is its plain number, except that a negative zero's is `negative_zero`.
+- A field's calibrated value is its polynomial's exact value at the plain number, rounded to the nearest integer, with halves going away from zero.
+- None of the three depends on any other bits, or on what the record held before.
 
 Packing:
 - `pack` accepts exactly the raw values that the field's width and sign permit, in a frame of the right size.

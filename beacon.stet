@@ -20,7 +20,7 @@ must not panic
 pub type Order = slot.Order
 
 // The raw value of a sign-magnitude field, of any width, whose sign bit is set and whose magnitude
-// is 0. It's calibrated as 0, but is kept apart from 0 so that `pack` can restore the sign bit.
+// is 0. Its plain number is 0, but it's kept apart from 0 so that `pack` can restore the sign bit.
 pub const negative_zero: Int = slot.negative_zero
 
 // A field as an operator describes it. `offset` and `width` count bits, in the field's own order.
@@ -95,9 +95,14 @@ pub type Layout {
   claim every field in @fields { field.coefficients.size >= 2 and is_visible(field.name) }
   claim every index in 0..@fields.size { not clashes_with_earlier(@fields, index) }
 
-// One frame's fields, in the layout's order: their raw counts, and their calibrated values.
-pub type Record { pub readonly raw: List<Int>, pub readonly values: List<Int> }
-  where raw.size == values.size
+// One frame's fields, in the layout's order. `raw` has their raw counts, for `pack`. `numbers` has
+// the plain numbers that their bits stand for, for arithmetic, and differs from `raw` only in
+// having 0 for a `negative_zero`. `values` has their calibrated values.
+pub type Record {
+  pub readonly raw: List<Int>,
+  pub readonly numbers: List<Int>,
+  pub readonly values: List<Int>,
+} where raw.size == numbers.size and raw.size == values.size
 
 // The sizes are in bytes.
 pub data WrongFrameSize { expected: Size, actual: Size }
@@ -213,12 +218,16 @@ pub fn Layout.index_of(self, name: Str) -> Int? {
 // Allocates a record for `unpack` to fill, as often as you like. It starts out as zeros.
 pub fn Layout.new_record(self) -> Record {
   claim result.raw.size == @fields.size
-  claim every index in 0..@fields.size { result.raw[index] == 0 and result.values[index] == 0 }
+  claim every index in 0..@fields.size {
+    result.raw[index] == 0 and result.numbers[index] == 0 and result.values[index] == 0
+  }
 
-  Record { raw: List.filled(@fields.size, 0), values: List.filled(@fields.size, 0) }
+  zeros = List.filled(@fields.size, 0)
+  Record { raw: zeros, numbers: zeros, values: zeros }
 }
 
-// Fills a record from this layout's `new_record` with the frame's raw counts and calibrated values.
+// Fills a record from this layout's `new_record` with the frame's raw counts, plain numbers and
+// calibrated values.
 pub fn Layout.unpack(self, frame: [u8], edit record: Record) fails WrongFrameSize {
   require record.raw.size == @fields.size
   claim never allocates
@@ -235,6 +244,7 @@ pub fn Layout.unpack(self, frame: [u8], edit record: Record) fails WrongFrameSiz
   claim if succeeds {
     every index, field in @fields {
       field.has_raw(frame, record.raw[index])
+        and record.numbers[index] == number_of(record.raw[index], field.sign())
         and field.has_value(record.raw[index], record.values[index])
     }
   }
@@ -243,6 +253,7 @@ pub fn Layout.unpack(self, frame: [u8], edit record: Record) fails WrongFrameSiz
   for index, decoder in @decoders {
     reading = decoder.slot.read(frame)
     record.raw[index] = reading.raw
+    record.numbers[index] = reading.number
     record.values[index] = decoder.calibration.apply(reading.number)
   }
 }

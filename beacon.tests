@@ -204,7 +204,7 @@ fn buoy() -> Layout {
 
 test "a new record holds zeros, even where a raw zero calibrates to something else" {
   record = buoy().new_record()
-  expect record.raw == [0, 0, 0] and record.values == [0, 0, 0]
+  expect record.raw == [0, 0, 0] and record.numbers == [0, 0, 0] and record.values == [0, 0, 0]
 }
 
 test "a frame, worked by hand" {
@@ -387,7 +387,7 @@ test "random layouts unpack as the plain version does" {
         number = plain.read_number(frame, field.order, field.offset, field.width, field.sign())
         numerator = plain.evaluate(field.coefficients, number) else panic("{field} overflows")
         expect record.raw[index] == raw
-        expect record.counts()[index] == number
+        expect record.numbers[index] == number
         expect record.values[index] == plain.round(numerator, field.denominator)
       }
     }
@@ -541,29 +541,26 @@ test "packing refuses a magnitude that doesn't fit" {
   expect frame == [0x55]
 }
 
-// What a program does its own arithmetic on.
-fn Record.counts(self) -> List<Int> { @raw }
-
 test "a negative zero counts as 0 in arithmetic, and still packs as it came" {
   layout = Layout.parse("frame 2 bytes\nt 0 16 sign-magnitude 7 2")
   var record = layout.new_record(), packed = [u8(0); 2]
   layout.unpack([0x80, 0x00], edit record)
-  expect record.counts()[0] + 5 == 5 and record.counts()[0].abs() == 0
+  expect record.numbers[0] + 5 == 5 and record.numbers[0].abs() == 0
   expect record.values == [7] and record.raw == [-9223372036854775808]
   layout.pack(0, record.raw[0], edit packed)
   expect packed == [0x80, 0x00]
 
   layout.unpack([0x80, 0x65], edit record)
-  expect record.counts() == [-101] and record.values == [-195]
+  expect record.numbers == [-101] and record.values == [-195]
   expect layout.unpack([0x80], edit record) fails WrongFrameSize { .. }
-  expect record.counts() == [-101]
+  expect record.numbers == [-101]
 }
 
 test "the same 64 bits are the lowest number in two's complement, and 0 as a sign and a magnitude" {
   (sign, number) = each(("signed", Int.min_value()), ("sign-magnitude", 0))
   layout = Layout.parse("frame 8 bytes\nw 0 64 {sign} 0 1")
   var record = layout.new_record()
-  expect record.counts() == [0]
+  expect record.numbers == [0]
   layout.unpack([0x80, 0, 0, 0, 0, 0, 0, 0], edit record)
-  expect record.counts() == [number]
+  expect record.numbers == [number]
 }

@@ -28,7 +28,7 @@ pub fn unpack_then_pack(layout: Layout, index: Int, original: [u8], edit target:
   layout.pack(index, record.raw[index], edit target)
 }
 
-// A field's raw value and calibrated value depend on no bits but its own.
+// A field's raw value, plain number and calibrated value depend on no bits but its own.
 pub fn unpack_two(layout: Layout, index: Int, a: [u8], b: [u8]) -> Bool {
   require 0 <= index < layout.fields.size, a.size == layout.frame_size, b.size == layout.frame_size
   spec field = layout.fields[index]
@@ -42,7 +42,7 @@ pub fn unpack_two(layout: Layout, index: Int, a: [u8], b: [u8]) -> Bool {
   layout.unpack(a, edit first)
   layout.unpack(b, edit second)
   proof same_bits_same_raw(field, a, first.raw[index], b, second.raw[index])
-  first.raw[index] == second.raw[index] and first.values[index] == second.values[index]
+  reads_the_same(first, second, index)
 }
 
 // What a simulator packs is what a station unpacks.
@@ -82,7 +82,7 @@ pub fn pack_beside(layout: Layout, index: Int, other: Int, raw: Int, edit frame:
   }
 
   proof same_bits_same_raw(field, old frame, before.raw[other], frame, after.raw[other])
-  before.raw[other] == after.raw[other] and before.values[other] == after.values[other]
+  reads_the_same(before, after, other)
 }
 
 // What `Layout.new` takes for a shared bit really is one bit of the frame.
@@ -104,7 +104,7 @@ pub fn load_in_one_order(frame_size: Size, fields: [Field], order: Order) {
 
 // The rule for a sign-magnitude field as an operator reads it, with no raw value in between.
 // `magnitude` is the number that the bits after the most significant one make.
-pub fn unpack_sign_magnitude(layout: Layout, index: Int, frame: [u8], magnitude: Int) -> Int {
+pub fn unpack_sign_magnitude(layout: Layout, index: Int, frame: [u8], magnitude: Int) -> Record {
   require 0 <= index < layout.fields.size, frame.size == layout.frame_size
   require layout.fields[index].is_sign_magnitude
   spec field = layout.fields[index]
@@ -114,8 +114,13 @@ pub fn unpack_sign_magnitude(layout: Layout, index: Int, frame: [u8], magnitude:
   proved require has_bits(frame, field.order, magnitude_at, field.width - 1, magnitude)
   spec is_negative = bit_at(frame, field.order, sign_at) == 1
   spec number = if is_negative { -magnitude } else { magnitude }
+  claim succeeds and result.raw.size == layout.fields.size and result.numbers[index] == number
   claim succeeds
-    and is_rounded(result, sum_of_terms(field.coefficients, number, 0), field.denominator)
+    and is_rounded(
+      result.values[index],
+      sum_of_terms(field.coefficients, number, 0),
+      field.denominator,
+    )
 
   var record = layout.new_record()
   layout.unpack(frame, edit record)
@@ -125,7 +130,7 @@ pub fn unpack_sign_magnitude(layout: Layout, index: Int, frame: [u8], magnitude:
 
   proof same_bits_same_raw(field, frame, record.raw[index], frame, raw)
   proof horner_is_sum_of_terms(field.coefficients, number, 0)
-  record.values[index]
+  record
 }
 
 proof fn pattern_has_sign_and_magnitude(
@@ -154,7 +159,7 @@ pub fn unpack_number(layout: Layout, index: Int, frame: [u8], edit record: Recor
   claim if succeeds { result.abs() < 1 << field.width }
 
   layout.unpack(frame, edit record)
-  record.raw[index]
+  record.numbers[index]
 }
 
 // Any other field is read as it was before there were sign-magnitude ones. Its raw value is its
@@ -166,6 +171,7 @@ pub proof fn other_fields_are_plain(field: Field, frame: [u8], raw: Int, value: 
   claim field.permits(raw) == (lowest <= raw < lowest + (1 << field.width))
   claim field.has_raw(frame, raw)
     == (field.permits(raw) and has_bits(frame, field.order, field.offset, field.width, raw))
+  claim number_of(raw, field.sign()) == raw
   claim field.has_value(raw, value)
     == is_rounded(value, horner(field.coefficients, raw, 0), field.denominator)
 }
@@ -181,7 +187,15 @@ pub fn unpack_into_used(layout: Layout, index: Int, frame: [u8], edit used: Reco
   layout.unpack(frame, edit fresh)
   layout.unpack(frame, edit used)
   proof same_bits_same_raw(field, frame, fresh.raw[index], frame, used.raw[index])
-  fresh.raw[index] == used.raw[index] and fresh.values[index] == used.values[index]
+  reads_the_same(fresh, used, index)
+}
+
+fn reads_the_same(a: Record, b: Record, index: Int) -> Bool {
+  require 0 <= index < a.raw.size, index < b.raw.size
+
+  a.raw[index] == b.raw[index]
+    and a.numbers[index] == b.numbers[index]
+    and a.values[index] == b.values[index]
 }
 
 proof fn same_bits_same_raw(field: Field, a: [u8], raw_a: Int, b: [u8], raw_b: Int) {

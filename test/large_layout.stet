@@ -25,6 +25,7 @@ fn round_trip(order: Order, sign: Str) {
   layout.unpack(frame, edit record)
   for index, raw in record.raw {
     number = if sign == "sign-magnitude" and raw == negative_zero { 0 } else { raw }
+    if record.numbers[index] != number { panic("f{index} has the wrong plain number") }
     if record.values[index] != index + 3 * number { panic("f{index} has the wrong value") }
     layout.pack(index, raw, edit packed)
   }
