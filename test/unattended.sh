@@ -37,3 +37,44 @@ fn main() {
   Console.print("{Int(packed[0])}")
 }
 END
+
+# This makes every call and prints every error, with input that the prover can't foresee.
+check "0 0 7 128
+0 0 7 128" "frame 1 byte
+t 0 8 sign-magnitude 7 2 1" t 128 <<'END'
+import station/beacon { Layout, Record, WrongFrameSize }
+
+must not panic
+
+fn receive(layout: Layout, index: Int, frame: [u8], edit record: Record) -> Int
+    fails WrongFrameSize {
+  require 0 <= index < layout.fields.size, record.raw.size == layout.fields.size
+  claim never allocates
+  claim never frees
+
+  layout.unpack(frame, edit record)
+  record.numbers[index]
+}
+
+fn report(layout: Layout, name: Str, frame: [u8]) {
+  index = layout.index_of(name) else return
+  var record = layout.new_record(), packed = List.filled(frame.size, u8(0))
+  number = receive(layout, index, frame, edit record)
+  layout.pack(index, record.raw[index], edit packed)
+  bytes = packed.map(byte => "{Int(byte)}").join(" ")
+  Console.print("{index} {number} {record.values[index]} {bytes}")
+}
+
+fn main() {
+  args = Env.args().map(arg => arg.utf8_lossy())
+  [text, name, ..] = args else return
+  frame = args[2..].filter_map(arg => u8.of(try arg.to_int()))
+  {
+    layout = Layout.parse(text)
+    report(layout, name, frame)
+    report(Layout(layout.frame_size, layout.fields), name, frame)
+  } catch e {
+    Console.print("{e}")
+  }
+}
+END
