@@ -107,6 +107,8 @@ In a list, write `Field { name: "air_dc", offset: 16, width: 16, is_sign_magnitu
 
 A call that fails changes nothing. Two mistakes of the caller's are checked at run time, and panic: a record that was made for a different number of fields, and an index that no field has. And `frame_size` is a `Size`, so a number from outside needs `Size.of` first, or a negative one panics in your call of `Layout.new`.
 
+A program that says `must not panic` can be released with the package. Its release has to prove that it makes neither mistake, which it can if its record comes from the same layout's `new_record`, and its index from `index_of`. test/unattended.sh has two such programs.
+
 On one core, bench/ unpacks and calibrates the demo's seven fields in 20 to 30 ns, in either order, and takes about a fifth longer if they're all `sign-magnitude`. A text of 100,000 fields in mixed orders loads in about 50 ms, whatever the size of its frame.
 
 ## What's proved
@@ -154,6 +156,7 @@ Packing:
 - The reason that a `SyntaxError` gives.
 - Which problem is reported for a field that has several, unless it's an invisible character, a repeated name or a shared bit.
 - The wording of errors.
+- That a program which says `must not panic` can be released with the package.
 - That a polynomial with a peak at the limit is checked promptly, and that 100,000 fields in mixed orders load in under a second.
 
 ## What's checked at run time

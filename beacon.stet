@@ -417,7 +417,9 @@ fn Field.place_in(self, frame_size: Size) -> Slot fails Problem {
 }
 
 fn Decoder.new(field: Field, slot: Slot) -> Decoder fails Problem {
-  proved require field.is_at(slot)
+  // As a `proved require`, this stops a caller's `must not panic` from being proved, which
+  // test/unattended.sh checks.
+  require field.is_at(slot)
   claim succeeds == field.can_be_calibrated()
   claim if succeeds { result.slot == slot and result.calibrates(field) }
   claim if fails Problem(problem) {
@@ -444,7 +446,7 @@ spec fn Decoder.is_for(self, field: Field, frame_size: Size) -> Bool {
   field.is_at(@slot) and field.offset + field.width <= 8 * frame_size and @calibrates(field)
 }
 
-spec fn Field.is_at(self, slot: Slot) -> Bool {
+fn Field.is_at(self, slot: Slot) -> Bool {
   slot.order == @order
     and slot.offset() == @offset
     and slot.width == @width
