@@ -564,3 +564,40 @@ test "the same 64 bits are the lowest number in two's complement, and 0 as a sig
   layout.unpack([0x80, 0, 0, 0, 0, 0, 0, 0], edit record)
   expect record.numbers == [number]
 }
+
+fn error_from_text(line: Str) -> Text {
+  _ = Layout.parse("frame 2 bytes\n{line}") catch e { return "{e}" }
+  "no error"
+}
+
+test error_from_text {
+  "a 0 8 unsigned 0 1\u{200b}"   =>
+    "line 2: field a: the coefficient `1<U+200B>` isn't a signed 64-bit integer"
+  "a 0 8 unsigned 0 1 / 2\t4"    =>
+    "line 2: field a: the denominator `2<U+0009>4` isn't a signed 64-bit integer"
+  "a 0 8 \u{1b}[2K 0 1"          =>
+    "line 2: field a: expected `signed`, `unsigned` or `sign-magnitude`, but found `<U+001B>[2K`"
+  "a\u{202e}b 0 8 unsigned 0 1"  => "field a<U+202E>b: its name has the invisible character U+202E"
+  "a\u{202e}b 0 x unsigned 0 1"  =>
+    "line 2: field a<U+202E>b: the width `x` isn't a signed 64-bit integer"
+  "température 0 x unsigned 0 1" =>
+    "line 2: field température: the width `x` isn't a signed 64-bit integer"
+}
+
+test "an error shows a name's invisible character, but its name stays as it was written" {
+  name = "a\u{202e}b"
+  expect error_for_name(name) == "field a<U+202E>b: its name has the invisible character U+202E"
+  expect Layout(1, [Field { ..level, name }]) fails FieldError { name, .. }
+  expect Layout.parse("frame 1 byte\n{name} 0 8 unsigned 0 1") fails FieldError { name, .. }
+  expect Layout.parse("frame 1 byte\n{name} 0 x unsigned 0 1") fails SyntaxError {
+    name: some("a\u{202e}b"),
+    ..,
+  }
+}
+
+test "a reason shows an invisible character, for a program that prints it alone" {
+  expect Layout.parse("frame 1 byte\na 0 8\u{200b} unsigned 0 1") fails SyntaxError {
+    reason: "the width `8<U+200B>` isn't a signed 64-bit integer",
+    ..,
+  }
+}
