@@ -57,6 +57,8 @@ pub data FieldError { name: Text, problem: Problem }
 
 FieldError is Shown {
   fn text(self) -> Text {
+    claim is_visible(result)
+
     reason = match @problem {
       :invisible_character(char) =>
         "its name has the invisible character U+{Int(char).hex(4).upper_ascii()}"
@@ -79,6 +81,8 @@ pub data SyntaxError { line_number: Int, name: Text?, reason: Text }
 
 SyntaxError is Shown {
   fn text(self) -> Text {
+    claim is_visible(result)
+
     field = if @name is some(name) { "field {name}: " } else { "" }
     "line {@line_number}: {field}{@reason}"
   }
@@ -109,6 +113,8 @@ pub data WrongFrameSize { expected: Size, actual: Size }
 
 WrongFrameSize is Shown {
   fn text(self) -> Text {
+    claim is_visible(result)
+
     "the frame has {@actual.with_noun("byte")}, but should have {@expected}"
   }
 }
@@ -116,7 +122,11 @@ WrongFrameSize is Shown {
 pub data RawOutOfRange { name: Text, raw: Int }
 
 RawOutOfRange is Shown {
-  fn text(self) -> Text { "field {@name}: it can't hold the raw value {@raw}" }
+  fn text(self) -> Text {
+    claim is_visible(result)
+
+    "field {@name}: it can't hold the raw value {@raw}"
+  }
 }
 
 // A field in the form that's quickest to unpack.

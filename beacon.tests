@@ -60,6 +60,10 @@ test "of all characters, just the listed ones are refused" {
     }
   }
 
+  expect refused == listed_codes()
+}
+
+fn listed_codes() -> List<Int> {
   var listed = List<Int>()
   for (first, last) in [
     (0x0000, 0x001f),
@@ -74,7 +78,32 @@ test "of all characters, just the listed ones are refused" {
     for code in first..=last { listed.push(code) }
   }
 
-  expect refused == listed
+  listed
+}
+
+// A text as a message should show it.
+fn spelled_out(text: Str) -> Text {
+  var shown: Text = text
+  for code in listed_codes() {
+    char = Char.of(u32(code)) else panic("every listed code is a character")
+    shown = shown.replace("{char}", "<U+{code.hex(4).upper_ascii()}>")
+  }
+
+  shown
+}
+
+test "every text in an error is shown with its listed characters spelled out" (
+  before: Text,
+  after: Text,
+) {
+  listed = listed_codes().filter_map(code => Char.of(u32(code)))
+  text: Text = "{before}{listed.map(char => "{char}").join("é")}{after}"
+  shown = spelled_out(text)
+  expect "{FieldError { name: text, problem: :shares_bits(text) }}"
+    == "field {shown}: it shares bits with {shown}, which has the other order"
+  expect "{SyntaxError { line_number: 2, name: text, reason: text }}"
+    == "line 2: field {shown}: {shown}"
+  expect "{RawOutOfRange { name: text, raw: 1 }}" == "field {shown}: it can't hold the raw value 1"
 }
 
 test "the first invisible character is reported, ahead of the field's other problems" {
