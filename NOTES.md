@@ -17,6 +17,7 @@ None.
 11. A field is `sign-magnitude` only if its line or its list says so, so a layout that was written before there were such fields still loads, and gives the same readings, unless rule 12 refuses it.
 12. No accepted text has a `/` that touches the coefficient before it, if an earlier coefficient isn't 0. Nor has it a coefficient of two or more digits whose first is 0. This doesn't apply to lists.
 13. A field's plain number is the number that its bits stand for, and getting it never allocates or frees memory.
+14. No error's message has one of the invisible characters that README.md lists.
 
 ## Other rules
 - "64 bits" means -2^63 to 2^63 - 1, for raw values too. The steps that have to fit are those of Horner's rule, so a numerator has to fit before it's divided, even if the quotient would.
@@ -32,7 +33,8 @@ None.
 - A layout with no fields is accepted.
 - Only the first field at fault is reported. If it has several problems, the error gives the first of: an invisible character in its name, a repeated name, its width, its place in the frame, a bit that it shares with a field of the other order, fewer than two coefficients, its denominator, an overflow.
 - An error for a shared bit is the later field's, and names the first of the earlier fields of the other order that it shares a bit with.
-- An error for an invisible character gives the name as it was written, and the first such character in it, as in `U+00A0`.
+- An error for an invisible character gives the first such character in the name, as in `U+00A0`.
+- A `SyntaxError`'s `reason` is part of its message, so invisible characters are spelled out there too.
 - Invisible characters are welcome in a comment, unless they're line breaks. A line that has only Unicode spaces, such as a no-break space, is blank.
 - An overflow error gives the lowest raw value that overflows.
 - A layout of 100,000 fields in mixed orders loads in under a second, whatever the size of its frame. `little` fields unpack about as fast as `big` ones.

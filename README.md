@@ -107,6 +107,8 @@ In a list, write `Field { name: "air_dc", offset: 16, width: 16, is_sign_magnitu
 
 A call that fails changes nothing. Two mistakes of the caller's are checked at run time, and panic: a record that was made for a different number of fields, and an index that no field has. And `frame_size` is a `Size`, so a number from outside needs `Size.of` first, or a negative one panics in your call of `Layout.new`.
 
+An error's message shows each of the invisible characters that are listed under Layouts in the form `<U+200B>`. The error's `name` stays as it was written, so print the error and not its parts.
+
 A program that says `must not panic` can be released with the package. Its release has to prove that it makes neither mistake, which it can if its record comes from the same layout's `new_record`, and its index from `index_of`. test/unattended.sh has two such programs.
 
 On one core, bench/ unpacks and calibrates the demo's seven fields in 20 to 30 ns, in either order, and takes about a fifth longer if they're all `sign-magnitude`. A text of 100,000 fields in mixed orders loads in about 50 ms, whatever the size of its frame.
@@ -116,6 +118,7 @@ Safety:
 - No frame can make an accepted layout overflow 64 bits at any step.
 - No input makes the package panic, apart from the caller's two mistakes under Calls.
 - `unpack`, which also calibrates, never allocates or frees memory, even when it refuses a frame. Nor does getting a plain number from the record.
+- No error's message has a listed invisible character.
 
 Loading, from a list or a text:
 - Loading always finishes.
@@ -155,7 +158,7 @@ Packing:
 - That a layout's text is split as an operator would expect, with any mix of spaces, tabs, comments, LF and CR LF, and that no other line break can hide a field.
 - The reason that a `SyntaxError` gives.
 - Which problem is reported for a field that has several, unless it's an invisible character, a repeated name or a shared bit.
-- The wording of errors.
+- The wording of errors, including how an invisible character is spelled out.
 - That a program which says `must not panic` can be released with the package.
 - That a polynomial with a peak at the limit is checked promptly, and that 100,000 fields in mixed orders load in under a second.
 

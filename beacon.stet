@@ -6,7 +6,7 @@ pub module
 
 import ./core/calibration { Calibration, is_rounded }
 import ./core/layout_text { Draft, describes_layout, is_to_blame }
-import ./core/names { first_invisible, is_first_invisible, is_visible }
+import ./core/names { code_of, first_invisible, is_first_invisible, is_visible, show_invisible }
 import ./core/occupancy { Occupancy, share_a_bit }
 import ./core/polynomial { horner, is_safe_at }
 import ./core/slot {
@@ -60,8 +60,7 @@ FieldError is Shown {
     claim is_visible(result)
 
     reason = match @problem {
-      :invisible_character(char) =>
-        "its name has the invisible character U+{Int(char).hex(4).upper_ascii()}"
+      :invisible_character(char) => "its name has the invisible character {code_of(char)}"
       :duplicate_name => "an earlier field has the same name"
       :bad_width => "the width must be from 1 to 63 bits, or to 64 if the field is signed"
       :outside_frame => "some of its bits are outside the frame"
@@ -71,7 +70,7 @@ FieldError is Shown {
       :overflow(raw) => "calibrating the raw value {raw} would overflow 64 bits"
     }
 
-    "field {@name}: {reason}"
+    show_invisible("field {@name}: {reason}")
   }
 }
 
@@ -84,7 +83,7 @@ SyntaxError is Shown {
     claim is_visible(result)
 
     field = if @name is some(name) { "field {name}: " } else { "" }
-    "line {@line_number}: {field}{@reason}"
+    show_invisible("line {@line_number}: {field}{@reason}")
   }
 }
 
@@ -125,7 +124,7 @@ RawOutOfRange is Shown {
   fn text(self) -> Text {
     claim is_visible(result)
 
-    "field {@name}: it can't hold the raw value {@raw}"
+    show_invisible("field {@name}: it can't hold the raw value {@raw}")
   }
 }
 

@@ -47,7 +47,8 @@ test "an invisible character is refused anywhere in a name, and given in four ca
   )
 
   name: Text = each(char, "{char}a", "a{char}b", "水{char}", "{"long_".repeat(60)}{char}")
-  expect error_for_name(name) == "field {name}: its name has the invisible character U+{digits}"
+  expect error_for_name(name)
+    == "field {name.replace(char, "<U+{digits}>")}: its name has the invisible character U+{digits}"
 }
 
 test "of all characters, just the listed ones are refused" {
@@ -109,7 +110,7 @@ test "every text in an error is shown with its listed characters spelled out" (
 test "the first invisible character is reported, ahead of the field's other problems" {
   name = "depth\u{200b}\u{ad}"
   expect error_from_loading(Field { ..level, name, width: 0 })
-    == "field {name}: its name has the invisible character U+200B"
+    == "field depth<U+200B><U+00AD>: its name has the invisible character U+200B"
 
   field = Field { name, offset: -1, width: 0, coefficients: [1], denominator: 3 }
   expect Layout(1, [field, field]) fails FieldError {
@@ -492,10 +493,11 @@ test "packing at an index that no field has panics" {
 
 test "every message gives the field's name in full" (suffix: Text) {
   name: Text = "{"long_".repeat(60)}{suffix}"
-  expect "{FieldError { name, problem: :bad_width }}".starts_with("field {name}: ")
-  expect "{RawOutOfRange { name, raw: 1 }}".starts_with("field {name}: ")
+  shown = spelled_out(name)
+  expect "{FieldError { name, problem: :bad_width }}".starts_with("field {shown}: ")
+  expect "{RawOutOfRange { name, raw: 1 }}".starts_with("field {shown}: ")
   expect "{SyntaxError { line_number: 1000, name, reason: "why" }}"
-    == "line 1000: field {name}: why"
+    == "line 1000: field {shown}: why"
 }
 
 const air = Field { name: "air_dc", offset: 0, width: 8, is_sign_magnitude: true }

@@ -1,6 +1,7 @@
 // Reads the text that an operator writes. README.md describes it.
 
 import ../beacon { Field, Order, SyntaxError }
+import ./names { show_invisible }
 
 must not panic
 
@@ -110,7 +111,7 @@ fn parse_field(line: Str, line_number: Int, frame_order: Order) -> Field fails S
   // The columns are split first, so that a name such as wind_m/s isn't taken for a fraction.
   columns = line.words_n(5)
   parse_columns(columns, frame_order) catch e {
-    fail SyntaxError { line_number, name: columns.first(), reason: e.reason }
+    fail SyntaxError { line_number, name: columns.first(), reason: show_invisible(e.reason) }
   }
 }
 

@@ -288,7 +288,7 @@ test "a line break can't become part of a name" {
 
 test "a no-break space before a name is refused, so it can't hide a repeated name" {
   expect error_in("frame 2 bytes\na 0 8 unsigned 0 1\n\u{a0}a 8 8 unsigned 0 1")
-    == "field \u{a0}a: its name has the invisible character U+00A0"
+    == "field <U+00A0>a: its name has the invisible character U+00A0"
 }
 
 test "a byte order mark is ignored at the start of the text, but refused in a name" {
@@ -297,7 +297,7 @@ test "a byte order mark is ignored at the start of the text, but refused in a na
   layout = Layout.parse("{header}{fields}")
   expect layout.index_of("t_°C") == 0 and layout.index_of("水温") == 1
   expect error_in("{header}\u{feff}{fields}")
-    == "field \u{feff}t_°C: its name has the invisible character U+FEFF"
+    == "field <U+FEFF>t_°C: its name has the invisible character U+FEFF"
 }
 
 test "an invisible character is welcome in a comment" {

@@ -1,4 +1,4 @@
-// Finds the characters that an operator can't see in a field's name, or can't tell from a space.
+// Finds the characters that an operator can't see, or can't tell from a space, and spells them out.
 
 must not panic
 
@@ -8,6 +8,24 @@ pub fn first_invisible(name: Str) -> Char? {
 
   name.chars.first_where(char => is_invisible(char))
 }
+
+// Replaces each invisible character with its code, as in `<U+200B>`.
+pub fn show_invisible(text: Str) -> Text {
+  claim is_visible(result)
+  claim if is_visible(text) { result == text }
+
+  var shown = ""
+  for char in text.chars {
+    invariant is_visible(shown)
+    invariant if is_visible(text) { shown + _rest == text and is_visible(_rest) }
+
+    if is_invisible(char) { shown.add("<{code_of(char)}>") } else { shown.push_char(char) }
+  }
+
+  shown
+}
+
+pub fn code_of(char: Char) -> Text { "U+{Int(char).hex(4).upper_ascii()}" }
 
 fn is_invisible(char: Char) -> Bool {
   char is '\u{0}'..='\u{1f}' | '\u{7f}'..='\u{a0}' | '\u{ad}' | '\u{2000}'..='\u{200f}'
