@@ -109,7 +109,7 @@ A call that fails changes nothing. Two mistakes of the caller's are checked at r
 
 An error's message shows each of the invisible characters that are listed under Layouts in the form `<U+200B>`. The error's `name` stays as it was written, so print the error and not its parts.
 
-A program that says `must not panic` can be released with the package. Its release has to prove that it makes neither mistake, which it can if its record comes from the same layout's `new_record`, and its index from `index_of`. test/unattended.sh has two such programs.
+A program that says `must not panic` can be released with the package. Its release has to prove that it makes neither mistake, which it can if its record comes from the same layout's `new_record`, and its index from `index_of`. slow/unattended.sh has two such programs.
 
 On one core, bench/ unpacks and calibrates the demo's seven fields in 20 to 30 ns, in either order, and takes about a fifth longer if they're all `sign-magnitude`. A text of 100,000 fields in mixed orders loads in about 50 ms, whatever the size of its frame.
 
@@ -159,7 +159,7 @@ Packing:
 - The reason that a `SyntaxError` gives.
 - Which problem is reported for a field that has several, unless it's an invisible character, a repeated name or a shared bit.
 - The wording of errors, including how an invisible character is spelled out.
-- That a program which says `must not panic` can be released with the package.
+- That a program which says `must not panic` can be released with the package. That's in slow/unattended.sh, which CI doesn't run, so run it after changing a claim or a `require`.
 - That a polynomial with a peak at the limit is checked promptly, and that 100,000 fields in mixed orders load in under a second.
 
 ## What's checked at run time

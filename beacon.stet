@@ -427,7 +427,7 @@ fn Field.place_in(self, frame_size: Size) -> Slot fails Problem {
 
 fn Decoder.new(field: Field, slot: Slot) -> Decoder fails Problem {
   // As a `proved require`, this stops a caller's `must not panic` from being proved, which
-  // test/unattended.sh checks.
+  // slow/unattended.sh checks.
   require field.is_at(slot)
   claim succeeds == field.can_be_calibrated()
   claim if succeeds { result.slot == slot and result.calibrates(field) }

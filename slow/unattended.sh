@@ -1,6 +1,7 @@
 #!/bin/sh
 # Adds the package to a separate program that says `must not panic`, and releases and runs that.
 # The package's own proofs don't show that this works, since a caller's release makes its own.
+# Run it from the package's folder. With no cache, `stet add` takes over a minute to prove the claims.
 set -eu
 
 package=$PWD
