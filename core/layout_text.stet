@@ -60,7 +60,35 @@ pub fn parse(text: Str) -> Draft fails SyntaxError {
     }
   }
 
-  Draft { frame_size: frame?.size else fail missing_frame_size(1), fields }
+  frame_size = frame?.size else fail missing_frame_size(1)
+  prove every draft: Draft {
+    if describes_layout(lines, draft.frame_size, draft.fields) { draft.fields == fields }
+  } by {
+    lines_decide_fields(lines, draft.frame_size, draft.fields, frame_size, fields)
+  }
+
+  Draft { frame_size, fields }
+}
+
+proof fn lines_decide_fields(lines: [Str], size_a: Size, a: [Field], size_b: Size, b: [Field]) {
+  claim if describes_layout(lines, size_a, a) and describes_layout(lines, size_b, b) { a == b }
+
+  if describes_layout(lines, size_a, a) and describes_layout(lines, size_b, b) {
+    spec content = lines.filter(line => has_content(line))
+    prove every index in 0..a.size { a[index] == b[index] } by {
+      columns_decide_field(
+        content[index + 1].cut('#').0.words_n(5),
+        order_of_frame(content[0].cut('#').0),
+        a[index],
+        b[index],
+      )
+    }
+  }
+}
+
+proof fn columns_decide_field(columns: [Str], order: Order, a: Field, b: Field) {
+  require describes_field(columns, order, a), describes_field(columns, order, b)
+  claim a == b
 }
 
 // Editors disagree on whether these end a line. To guess that one doesn't would let a comment hide
