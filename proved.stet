@@ -75,7 +75,6 @@ pub fn pack_beside(layout: Layout, index: Int, other: Int, raw: Int, edit frame:
     bit_at(frame, field.order, position) == bit_at(old frame, field.order, position)
   } by {
     orders_count_the_same_bits(frame, position)
-    orders_count_the_same_bits(old frame, position)
 
     // The packed field doesn't have this bit, so packing leaves it alone.
     prove not (packed.offset <= in_other_order(position) < packed.offset + packed.width)
