@@ -48,6 +48,8 @@ The first line gives the frame's size, and perhaps an order. Each later line is 
 - **The denominator divides every coefficient.** So for an offset of -40 and a scale of 1/2, write `-80 1 / 2`. `-40 1/2` would look like that and mean something else, so a line can't be read if its `/` touches the last coefficient and an earlier one isn't 0. `0 1/2` is fine, and so is any `/` with a space or a tab before it.
 - **Write numbers without spaces.** A line can't be read if a coefficient has a leading zero, which catches `1 000` and `6 050`. But `6 600` can't be told from two coefficients, so it loads as 6 and 600. Other numbers may have leading zeros.
 
+Those last two refusals are about how a line is written, so they don't apply to a list of `Field`.
+
 The polynomial is worked out as `(c2 * raw + c1) * raw + c0`. Each product and sum has to fit a signed 64-bit integer, for every raw value that the width permits. Otherwise you get an error such as `field depth_mm: calibrating the raw value 2097152 would overflow 64 bits`.
 
 ## Orders
@@ -130,6 +132,7 @@ Loading, from a list or a text:
 
 Reading a text:
 - The layout has just the frame size and the fields that the text gives, in the same sequence, with the same names, numbers, signs and orders. They're accepted or refused as the same list would be.
+- No accepted text has a coefficient with a leading zero, or a `/` that touches its coefficient when an earlier one isn't 0. Such a line counts as one that can't be read.
 - You get a `SyntaxError` exactly when the text can't be read as a frame size and then fields, even if a field is also unsafe. It has the number of the first line that can't be read, and the field's name if the fault is in a field's columns.
 
 Unpacking:
