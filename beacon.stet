@@ -426,8 +426,8 @@ fn Field.place_in(self, frame_size: Size) -> Slot fails Problem {
 }
 
 fn Decoder.new(field: Field, slot: Slot) -> Decoder fails Problem {
-  // As a `proved require`, this stops a caller's `must not panic` from being proved, which
-  // slow/unattended.sh checks.
+  // If this were a `proved require`, a program that says `must not panic` couldn't be released with
+  // the package. slow/unattended.sh tries that.
   require field.is_at(slot)
   claim succeeds == field.can_be_calibrated()
   claim if succeeds { result.slot == slot and result.calibrates(field) }

@@ -70,27 +70,6 @@ pub fn parse(text: Str) -> Draft fails SyntaxError {
   Draft { frame_size, fields }
 }
 
-proof fn lines_decide_fields(lines: [Str], size_a: Size, a: [Field], size_b: Size, b: [Field]) {
-  claim if describes_layout(lines, size_a, a) and describes_layout(lines, size_b, b) { a == b }
-
-  if describes_layout(lines, size_a, a) and describes_layout(lines, size_b, b) {
-    spec content = lines.filter(line => has_content(line))
-    prove every index in 0..a.size { a[index] == b[index] } by {
-      columns_decide_field(
-        content[index + 1].cut('#').0.words_n(5),
-        order_of_frame(content[0].cut('#').0),
-        a[index],
-        b[index],
-      )
-    }
-  }
-}
-
-proof fn columns_decide_field(columns: [Str], order: Order, a: Field, b: Field) {
-  require describes_field(columns, order, a), describes_field(columns, order, b)
-  claim a == b
-}
-
 // Editors disagree on whether these end a line. To guess that one doesn't would let a comment hide
 // the field after it, and to guess that it does could load a field that was commented out.
 const stray_breaks: List<Text> = ["\r", "\u{b}", "\u{c}", "\u{85}", "\u{2028}", "\u{2029}"]
@@ -218,7 +197,7 @@ fn parse_coefficients(numerator: Str) -> List<Int> fails BadColumn {
   numerator.words().map(word => parse_coefficient(word))
 }
 
-// A leading zero is the one sign that a number such as `1 000` has been split in two.
+// A leading zero is the only hint that a number such as `1 000` has been split in two.
 fn parse_coefficient(word: Str) -> Int fails BadColumn {
   claim if succeeds { is_written_as(result, word) }
   claim if fails {
@@ -240,9 +219,8 @@ fn check_slash(numerator: Str, coefficients: [Int]) fails BadColumn {
 
   touches = numerator.bytes.last() is some(byte) and not byte.is_space()
   if touches and coefficients.find_where(c => c != 0) is some(at) and at < coefficients.size - 1 {
-    fail BadColumn {
-      reason: "the denominator divides every coefficient, so if you mean that, put a space before the `/`",
-    }
+    advice = "if you mean that, put a space before the `/`"
+    fail BadColumn { reason: "the denominator divides every coefficient, so {advice}" }
   }
 }
 
@@ -365,4 +343,26 @@ spec fn describes_sign(word: Str, field: Field) -> Bool {
   } else {
     word == (if field.is_signed { "signed" } else { "unsigned" })
   }
+}
+
+// A text can be read in only one way.
+proof fn lines_decide_fields(lines: [Str], size_a: Size, a: [Field], size_b: Size, b: [Field]) {
+  claim if describes_layout(lines, size_a, a) and describes_layout(lines, size_b, b) { a == b }
+
+  if describes_layout(lines, size_a, a) and describes_layout(lines, size_b, b) {
+    spec content = lines.filter(line => has_content(line))
+    prove every index in 0..a.size { a[index] == b[index] } by {
+      columns_decide_field(
+        content[index + 1].cut('#').0.words_n(5),
+        order_of_frame(content[0].cut('#').0),
+        a[index],
+        b[index],
+      )
+    }
+  }
+}
+
+proof fn columns_decide_field(columns: [Str], order: Order, a: Field, b: Field) {
+  require describes_field(columns, order, a), describes_field(columns, order, b)
+  claim a == b
 }
