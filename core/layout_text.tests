@@ -639,3 +639,58 @@ test "a number with spaces between its thousands loads only if no digit is lost"
     expect Layout.parse(text) fails SyntaxError { line_number: 2, name: some("v"), .. }
   }
 }
+
+const missing_a_column =
+  "expected an offset, a width, `signed`, `unsigned` or `sign-magnitude`, and coefficients"
+
+test "a missing column is reported first, then the sign, the offset and the width" {
+  bad_sign = "expected `signed`, `unsigned` or `sign-magnitude`, but found `int`"
+  (line, reason) = each(
+    ("a x y int little", missing_a_column),
+    ("a x y int 0 1", bad_sign),
+    ("a x y int little 0 1", bad_sign),
+    ("a x y signed z 1", "the offset `x` isn't a signed 64-bit integer"),
+    ("a 0 y signed z 1", "the width `y` isn't a signed 64-bit integer"),
+  )
+
+  expect Layout.parse(with_line(line)) fails SyntaxError { line_number: 2, name: some("a"), reason }
+}
+
+test "coefficients are read from the left, then the slash, then the denominator" {
+  (ending, reason) = each(
+    ("01 z", leading_zero_in("01")),
+    ("z 01", "the coefficient `z` isn't a signed 64-bit integer"),
+    ("5 1/z", divides_all),
+    ("5 1 /z", "the denominator `z` isn't a signed 64-bit integer"),
+  )
+
+  expect error_in(with_line("a 0 8 signed {ending}")) == "line 2: field a: {reason}"
+}
+
+test "a text that's cut short can load, and misread its last field" {
+  start = with_line("battery_mv 0 12 unsigned")
+  expect first_value("{start} 0 6600 / 4096", [0x80, 0x00]) == 3300
+  expect error_in("{start} 0 6600 / 409")
+    == "field battery_mv: the denominator must be a power of two"
+  expect first_value("{start} 0 6600 / 4", [0x80, 0x00]) == 3379200
+  expect first_value("{start} 0 66", [0x80, 0x00]) == 135168
+}
+
+test "only # starts a comment" {
+  layout = Layout.parse("""
+    frame 2 bytes
+    ;old 0 8 unsigned 0 1
+    //a 8 8 unsigned 0 1
+    #1 0 8 unsigned 0 1
+    """)
+
+  expect layout.fields.map(field => field.name) == [";old", "//a"]
+  expect unpacked(layout, [0x07, 0x09]).values == [7, 9]
+  expect Layout.parse(with_line("// a note")) fails SyntaxError { name: some("//"), .. }
+}
+
+test "any number may have a plus sign" {
+  text = "frame +2 byte\na +0 +8 signed +1 +1 / +2"
+  expect first_value(text, [0xfc, 0x00]) == -2
+  expect first_value(text, [0xfe, 0x00]) == -1
+}
