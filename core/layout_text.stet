@@ -54,7 +54,13 @@ pub fn parse(text: Str) -> Draft fails SyntaxError {
     if line.is_blank() { continue }
     if frame is some(first) {
       prove lines.filter(each => has_content(each)).get(fields.size + 1) == whole_line
-      fields.push(parse_field(line, index + 1, first.order))
+      fields.push(parse_field(line, first.order) catch e {
+        fail SyntaxError {
+          line_number: index + 1,
+          name: line.words_n(5).first(),
+          reason: show_invisible(e.reason),
+        }
+      })
     } else {
       frame = parse_frame(line) else fail missing_frame_size(index + 1)
     }
@@ -103,60 +109,19 @@ fn missing_frame_size(line_number: Int) -> SyntaxError {
   }
 }
 
-fn parse_field(line: Str, line_number: Int, frame_order: Order) -> Field fails SyntaxError {
-  claim if succeeds { describes_field(line.words_n(5), frame_order, result) }
-  claim if fails {
-    every order: Order {
-      every field: Field { not describes_field(line.words_n(5), order, field) }
-    }
-  }
-
-  claim if fails SyntaxError { line_number: reported, name, .. } {
-    reported == line_number and name == line.words_n(5).first()
-  }
-
-  // The columns are split first, so that a name such as wind_m/s isn't taken for a fraction.
-  columns = line.words_n(5)
-  parse_columns(columns, frame_order) catch e {
-    fail SyntaxError { line_number, name: columns.first(), reason: show_invisible(e.reason) }
-  }
-}
-
 data BadColumn { reason: Text }
 
 const missing_columns = BadColumn {
   reason: "expected an offset, a width, `signed`, `unsigned` or `sign-magnitude`, and coefficients",
 }
 
-fn parse_columns(columns: [Str], frame_order: Order) -> Field fails BadColumn {
-  claim if succeeds { describes_field(columns, frame_order, result) }
-  claim if fails {
-    every order: Order {
-      every field: Field { not describes_field(columns, order, field) }
-    }
-  }
+fn parse_field(line: Str, frame_order: Order) -> Field fails BadColumn {
+  claim if succeeds { describes_field(line, frame_order, result) }
+  claim if fails { describes_no_field(line) }
 
-  [_, _, _, _, last] = columns else fail missing_columns
-  words = last.words_n(2)
-  if words is [first, ..] and Order.from_name(first) is some(order) {
-    [_, fraction] = words else fail missing_columns
-    return parse_rest(columns, fraction, order)
-  }
-
-  parse_rest(columns, last, frame_order)
-}
-
-// Reads a field's line as if its order weren't there. `fraction` takes the last column's place.
-fn parse_rest(columns: [Str], fraction: Str, order: Order) -> Field fails BadColumn {
-  claim if succeeds {
-    describes_rest(columns, fraction, result) and result.order == order
-  }
-
-  claim if fails {
-    every field: Field { not describes_rest(columns, fraction, field) }
-  }
-
-  [name, offset, width, sign, _] = columns else fail missing_columns
+  // The columns are split first, so that a name such as wind_m/s isn't taken for a fraction.
+  [name, offset, width, sign, ending] = line.words_n(5) else fail missing_columns
+  (order, fraction) = split_order(ending)
   if sign is not ("signed" | "unsigned" | "sign-magnitude") {
     fail BadColumn {
       reason: "expected `signed`, `unsigned` or `sign-magnitude`, but found `{sign}`",
@@ -170,7 +135,7 @@ fn parse_rest(columns: [Str], fraction: Str, order: Order) -> Field fails BadCol
     width: parse_number(width, "width"),
     is_signed: sign == "signed",
     is_sign_magnitude: sign == "sign-magnitude",
-    order,
+    order: order else frame_order,
     coefficients: parse_coefficients(numerator),
   }
 
@@ -180,6 +145,17 @@ fn parse_rest(columns: [Str], fraction: Str, order: Order) -> Field fails BadCol
   }
 
   field
+}
+
+// Splits what follows a field's sign into its order, if it gives one, and its fraction.
+fn split_order(ending: Str) -> (Order?, Str) fails BadColumn {
+  words = ending.words_n(2)
+  if words is [first, ..] and Order.from_name(first) is some(order) {
+    [_, fraction] = words else fail missing_columns
+    return (order, fraction)
+  }
+
+  (none, ending)
 }
 
 fn parse_coefficients(numerator: Str) -> List<Int> fails BadColumn {
@@ -236,11 +212,7 @@ pub spec fn describes_layout(lines: [Str], frame_size: Size, fields: [Field]) ->
     and (every line in lines { not has_stray_break(line) })
     and describes_frame(content[0].cut('#').0, frame_size)
     and every index, field in fields {
-      describes_field(
-        content[index + 1].cut('#').0.words_n(5),
-        order_of_frame(content[0].cut('#').0),
-        field,
-      )
+      describes_field(content[index + 1].cut('#').0, order_of_frame(content[0].cut('#').0), field)
     }
 }
 
@@ -260,9 +232,7 @@ pub spec fn is_to_blame(lines: [Str], line_number: Int, name: Text?) -> Bool {
     } else if is_first {
       has_content(line) and name is none and every size: Size { not describes_frame(words, size) }
     } else {
-      has_content(line) and name == words.words_n(5).first() and every order: Order {
-        every field: Field { not describes_field(words.words_n(5), order, field) }
-      }
+      has_content(line) and name == words.words_n(5).first() and describes_no_field(words)
     }
 }
 
@@ -287,28 +257,38 @@ spec fn order_of_frame(line: Str) -> Order {
   if words.size == 4 and words[3] == "little" { :little } else { :big }
 }
 
-spec fn describes_field(columns: [Str], frame_order: Order, field: Field) -> Bool {
-  if columns.size != 5 { return false }
-
-  rest = columns[4].words_n(2)
-  if rest.size > 0 and is_order(rest[0]) {
-    rest.size == 2
-      and (field.order == :little) == (rest[0] == "little")
-      and describes_rest(columns, rest[1], field)
-  } else {
-    field.order == frame_order and describes_rest(columns, columns[4], field)
-  }
-}
-
-// Whether the first four columns and the fraction give all of the field but its order.
-spec fn describes_rest(columns: [Str], fraction: Str, field: Field) -> Bool {
-  if columns.size != 5 { return false }
-  (numerator, denominator) = fraction.cut('/')
-  columns[0] == field.name
+spec fn describes_field(line: Str, frame_order: Order, field: Field) -> Bool {
+  columns = line.words_n(5)
+  columns.size == 5
+    and columns[0] == field.name
     and parsed_int(columns[1]) == field.offset
     and parsed_int(columns[2]) == field.width
     and describes_sign(columns[3], field)
-    and describes_coefficients(numerator, field.coefficients)
+    and describes_ending(columns[4], frame_order, field)
+}
+
+spec fn describes_no_field(line: Str) -> Bool {
+  every frame_order: Order {
+    every field: Field { not describes_field(line, frame_order, field) }
+  }
+}
+
+// Whether what follows the sign gives the field's order, or leaves it to the frame's line, and then
+// gives its fraction.
+spec fn describes_ending(ending: Str, frame_order: Order, field: Field) -> Bool {
+  words = ending.words_n(2)
+  if words.size > 0 and is_order(words[0]) {
+    words.size == 2
+      and (field.order == :little) == (words[0] == "little")
+      and describes_fraction(words[1], field)
+  } else {
+    field.order == frame_order and describes_fraction(ending, field)
+  }
+}
+
+spec fn describes_fraction(fraction: Str, field: Field) -> Bool {
+  (numerator, denominator) = fraction.cut('/')
+  describes_coefficients(numerator, field.coefficients)
     and if denominator is some(word) {
       parsed_int(word.trim()) == field.denominator
         and has_one_meaning(numerator, field.coefficients)
@@ -352,8 +332,8 @@ proof fn lines_decide_fields(lines: [Str], size_a: Size, a: [Field], size_b: Siz
   if describes_layout(lines, size_a, a) and describes_layout(lines, size_b, b) {
     spec content = lines.filter(line => has_content(line))
     prove every index in 0..a.size { a[index] == b[index] } by {
-      columns_decide_field(
-        content[index + 1].cut('#').0.words_n(5),
+      line_decides_field(
+        content[index + 1].cut('#').0,
         order_of_frame(content[0].cut('#').0),
         a[index],
         b[index],
@@ -362,7 +342,7 @@ proof fn lines_decide_fields(lines: [Str], size_a: Size, a: [Field], size_b: Siz
   }
 }
 
-proof fn columns_decide_field(columns: [Str], order: Order, a: Field, b: Field) {
-  require describes_field(columns, order, a), describes_field(columns, order, b)
+proof fn line_decides_field(line: Str, order: Order, a: Field, b: Field) {
+  require describes_field(line, order, a), describes_field(line, order, b)
   claim a == b
 }
