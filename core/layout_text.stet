@@ -34,10 +34,9 @@ pub fn parse(text: Str) -> Draft fails SyntaxError {
   for index, whole_line in text.trim_prefix("\u{feff}").lines() {
     invariant if frame is some(first) {
       describes_layout(lines[..index], first.size, fields)
-        and first.order
-          == order_of_frame(lines[..index].filter(each => has_content(each))[0].cut('#').0)
+        and first.order == order_of_frame(without_comment(with_content(lines[..index])[0]))
     } else {
-      fields.size == 0 and lines[..index].filter(each => has_content(each)).size == 0
+      fields.size == 0 and with_content(lines[..index]).size == 0
     }
 
     invariant every earlier in lines[..index] { not has_stray_break(earlier) }
@@ -53,11 +52,11 @@ pub fn parse(text: Str) -> Draft fails SyntaxError {
     (line, _comment) = whole_line.cut('#')
     if line.is_blank() { continue }
     if frame is some(first) {
-      prove lines.filter(each => has_content(each)).get(fields.size + 1) == whole_line
+      prove with_content(lines).get(fields.size + 1) == whole_line
       fields.push(parse_field(line, first.order) catch e {
         fail SyntaxError {
           line_number: index + 1,
-          name: line.words_n(5).first(),
+          name: line.words().first(),
           reason: show_invisible(e.reason),
         }
       })
@@ -207,12 +206,16 @@ fn parse_number(word: Str, role: Str) -> Int fails BadColumn {
 // Whether no line has a stray break, and those that have content give this frame size, and then
 // just these fields, in order.
 pub spec fn describes_layout(lines: [Str], frame_size: Size, fields: [Field]) -> Bool {
-  content = lines.filter(line => has_content(line))
+  content = with_content(lines)
   content.size == fields.size + 1
     and (every line in lines { not has_stray_break(line) })
-    and describes_frame(content[0].cut('#').0, frame_size)
+    and describes_frame(without_comment(content[0]), frame_size)
     and every index, field in fields {
-      describes_field(content[index + 1].cut('#').0, order_of_frame(content[0].cut('#').0), field)
+      describes_field(
+        without_comment(content[index + 1]),
+        order_of_frame(without_comment(content[0])),
+        field,
+      )
     }
 }
 
@@ -224,7 +227,7 @@ pub spec fn is_to_blame(lines: [Str], line_number: Int, name: Text?) -> Bool {
 
   above = lines[..line_number - 1]
   line = lines[line_number - 1]
-  words = line.cut('#').0
+  words = without_comment(line)
   is_first = says_nothing(above)
   (is_first or any draft: Draft { describes_layout(above, draft.frame_size, draft.fields) })
     and if has_stray_break(line) {
@@ -232,7 +235,7 @@ pub spec fn is_to_blame(lines: [Str], line_number: Int, name: Text?) -> Bool {
     } else if is_first {
       has_content(line) and name is none and every size: Size { not describes_frame(words, size) }
     } else {
-      has_content(line) and name == words.words_n(5).first() and describes_no_field(words)
+      has_content(line) and name == words.words().list().first() and describes_no_field(words)
     }
 }
 
@@ -240,7 +243,11 @@ spec fn says_nothing(lines: [Str]) -> Bool {
   every line in lines { not has_content(line) and not has_stray_break(line) }
 }
 
-spec fn has_content(line: Str) -> Bool { not line.cut('#').0.is_blank() }
+spec fn with_content(lines: [Str]) -> [Str] { lines.filter(line => has_content(line)) }
+
+spec fn has_content(line: Str) -> Bool { not without_comment(line).is_blank() }
+
+spec fn without_comment(line: Str) -> Str { line.cut('#').0 }
 
 spec fn describes_frame(line: Str, frame_size: Size) -> Bool {
   words = line.words().list()
@@ -330,11 +337,11 @@ proof fn lines_decide_fields(lines: [Str], size_a: Size, a: [Field], size_b: Siz
   claim if describes_layout(lines, size_a, a) and describes_layout(lines, size_b, b) { a == b }
 
   if describes_layout(lines, size_a, a) and describes_layout(lines, size_b, b) {
-    spec content = lines.filter(line => has_content(line))
+    spec content = with_content(lines)
     prove every index in 0..a.size { a[index] == b[index] } by {
       line_decides_field(
-        content[index + 1].cut('#').0,
-        order_of_frame(content[0].cut('#').0),
+        without_comment(content[index + 1]),
+        order_of_frame(without_comment(content[0])),
         a[index],
         b[index],
       )
