@@ -1,7 +1,7 @@
 import random
 import sim
 import tasks
-import ./tests/plain
+import ./test/plain
 
 const level = Field { name: "level", offset: 0, width: 8 }
 

@@ -1,4 +1,4 @@
-import ../tests/plain
+import ../test/plain
 
 test "halves round away from zero" {
   quarters = Calibration([0, 1], 4, -7, 7)

@@ -1,4 +1,4 @@
-import ../tests/plain
+import ../test/plain
 
 // The second slot is tried at every position around the first, and across the ends of words.
 test "two slots clash just when the plain version says so" {

@@ -1,5 +1,5 @@
 import random
-import ../tests/plain
+import ../test/plain
 
 const most = Int.max_value()
 const least = Int.min_value()

@@ -1,5 +1,5 @@
 import random
-import ../tests/plain
+import ../test/plain
 
 test "fields, worked by hand" {
   frame: [u8; 3] = [0b1010_1111, 0b0000_0001, 0b1000_0000]
