@@ -1,21 +1,8 @@
 import random
 import sim
 import tasks
+import ./test/helpers { buoy, error_from, error_in, level, problem_with, with_line }
 import ./test/plain
-
-const level = Field { name: "level", offset: 0, width: 8 }
-
-// Returns what's wrong with a layout that has just this field.
-fn problem_with(field: Field, frame_size: Size = 8) -> Problem? {
-  _ = Layout(frame_size, [field]) catch e { return e.problem }
-  none
-}
-
-// Returns the message that a caller would see, for a frame of one byte with just this field.
-fn error_from_loading(field: Field) -> Text {
-  _ = Layout(1, [field]) catch e { return "{e}" }
-  "no error"
-}
 
 test "a field is found by its name" {
   layout = Layout(2, [level, Field { ..level, name: "flow", offset: 8 }])
@@ -29,8 +16,6 @@ test "a name has to match in full, and in case" {
   for index, name in names { expect layout.index_of(name) == index }
   expect layout.index_of(each("", "te", "temp_", "temp ", "TEMP", "temp_max_2")) is none
 }
-
-fn error_for_name(name: Str) -> Text { error_from_loading(Field { ..level, name }) }
 
 test "a name may have a space, an accent or another script" {
   name = each("water temp", "a\u{a1}", "a\u{2010}b", "a\u{2030}", "marée", "水温", "🌊", "")
@@ -47,7 +32,7 @@ test "an invisible character is refused anywhere in a name, and given in four ca
   )
 
   name: Text = each(char, "{char}a", "a{char}b", "水{char}", "{"long_".repeat(60)}{char}")
-  expect error_for_name(name)
+  expect error_from(() => Layout(1, [Field { ..level, name }]))
     == "field {name.replace(char, "<U+{digits}>")}: its name has the invisible character U+{digits}"
 }
 
@@ -109,7 +94,7 @@ test "every text in an error is shown with its listed characters spelled out" (
 
 test "the first invisible character is reported, ahead of the field's other problems" {
   name = "depth\u{200b}\u{ad}"
-  expect error_from_loading(Field { ..level, name, width: 0 })
+  expect error_from(() => Layout(1, [Field { ..level, name, width: 0 }]))
     == "field depth<U+200B><U+00AD>: its name has the invisible character U+200B"
 
   field = Field { name, offset: -1, width: 0, coefficients: [1], denominator: 3 }
@@ -158,7 +143,8 @@ const leak = Field { name: "leak", offset: 0, width: 1 }
 
 test "a flag with one coefficient or none is refused" {
   too_few: List<List<Int>> = [[1], [0], []]
-  expect error_from_loading(Field { ..leak, coefficients: each(too_few) })
+  field = Field { ..leak, coefficients: each(too_few) }
+  expect error_from(() => Layout(1, [field]))
     == "field leak: it needs at least two coefficients, the constant term first"
 }
 
@@ -215,21 +201,6 @@ test "a field with several problems is reported for just the first" {
   expect problem_with(field) == :bad_denominator
   field.denominator = 4
   expect problem_with(field) == :overflow(2)
-}
-
-fn buoy() -> Layout {
-  Layout(4, [
-    Field { name: "battery", offset: 0, width: 12, coefficients: [0, 6600], denominator: 4096 },
-    Field {
-      name: "water",
-      offset: 12,
-      width: 11,
-      is_signed: true,
-      coefficients: [0, 25],
-      denominator: 8,
-    },
-    Field { name: "wave", offset: 23, width: 8, coefficients: [4, 2, 1], denominator: 4 },
-  ])
 }
 
 test "a new record holds zeros, even where a raw zero calibrates to something else" {
@@ -453,11 +424,9 @@ test "packing refuses a frame of the wrong size" {
   expect buoy().pack(0, 1, edit frame) fails WrongFrameSize { expected: 4, .. }
 }
 
-// Returns the message that a caller would see.
 fn error_from_packing(index: Int, raw: Int, frame_size: Size) -> Text {
   var frame = List.filled(frame_size, u8(0))
-  buoy().pack(index, raw, edit frame) catch e { return "{e}" }
-  "no error"
+  error_from(() => buoy().pack(index, raw, edit frame))
 }
 
 test error_from_packing {
@@ -596,28 +565,41 @@ test "the same 64 bits are the lowest number in two's complement, and 0 as a sig
   expect record.numbers == [number]
 }
 
-fn error_from_text(line: Str) -> Text {
-  _ = Layout.parse("frame 2 bytes\n{line}") catch e { return "{e}" }
-  "no error"
-}
+test "an error spells out an invisible character in any column, but not an accent" {
+  (line, message) = each(
+    (
+      "a 0 8 unsigned 0 1\u{200b}",
+      "line 2: field a: the coefficient `1<U+200B>` isn't a signed 64-bit integer",
+    ),
+    (
+      "a 0 8 unsigned 0 1 / 2\t4",
+      "line 2: field a: the denominator `2<U+0009>4` isn't a signed 64-bit integer",
+    ),
+    (
+      "a 0 8 \u{1b}[2K 0 1",
+      "line 2: field a: expected `signed`, `unsigned` or `sign-magnitude`, but found `<U+001B>[2K`",
+    ),
+    (
+      "a\u{202e}b 0 8 unsigned 0 1",
+      "field a<U+202E>b: its name has the invisible character U+202E",
+    ),
+    (
+      "a\u{202e}b 0 x unsigned 0 1",
+      "line 2: field a<U+202E>b: the width `x` isn't a signed 64-bit integer",
+    ),
+    (
+      "température 0 x unsigned 0 1",
+      "line 2: field température: the width `x` isn't a signed 64-bit integer",
+    ),
+  )
 
-test error_from_text {
-  "a 0 8 unsigned 0 1\u{200b}"   =>
-    "line 2: field a: the coefficient `1<U+200B>` isn't a signed 64-bit integer"
-  "a 0 8 unsigned 0 1 / 2\t4"    =>
-    "line 2: field a: the denominator `2<U+0009>4` isn't a signed 64-bit integer"
-  "a 0 8 \u{1b}[2K 0 1"          =>
-    "line 2: field a: expected `signed`, `unsigned` or `sign-magnitude`, but found `<U+001B>[2K`"
-  "a\u{202e}b 0 8 unsigned 0 1"  => "field a<U+202E>b: its name has the invisible character U+202E"
-  "a\u{202e}b 0 x unsigned 0 1"  =>
-    "line 2: field a<U+202E>b: the width `x` isn't a signed 64-bit integer"
-  "température 0 x unsigned 0 1" =>
-    "line 2: field température: the width `x` isn't a signed 64-bit integer"
+  expect error_in(with_line(line)) == message
 }
 
 test "an error shows a name's invisible character, but its name stays as it was written" {
   name = "a\u{202e}b"
-  expect error_for_name(name) == "field a<U+202E>b: its name has the invisible character U+202E"
+  expect error_from(() => Layout(1, [Field { ..level, name }]))
+    == "field a<U+202E>b: its name has the invisible character U+202E"
   expect Layout(1, [Field { ..level, name }]) fails FieldError { name, .. }
   expect Layout.parse("frame 1 byte\n{name} 0 8 unsigned 0 1") fails FieldError { name, .. }
   expect Layout.parse("frame 1 byte\n{name} 0 x unsigned 0 1") fails SyntaxError {

@@ -1,11 +1,6 @@
 import random
-import ../beacon { FieldError, Layout, Record, WrongFrameSize }
-
-// Returns the message that an operator would see.
-fn error_in(text: Str) -> Text {
-  _ = Layout.parse(text) catch e { return "{e}" }
-  "no error"
-}
+import ../beacon { FieldError, Layout, WrongFrameSize }
+import ../test/helpers { error_in, first_value, unpacked, with_line }
 
 test "a layout with comments, blank lines and uneven spacing" {
   layout = Layout.parse("""
@@ -334,12 +329,6 @@ test "a single coefficient is reported after the field's place, and ahead of its
     == "field a: it needs at least two coefficients, the constant term first"
 }
 
-fn unpacked(layout: Layout, frame: [u8]) -> Record {
-  var record = layout.new_record()
-  layout.unpack(frame, edit record)
-  record
-}
-
 test "the frame's order is that of every field that gives none" {
   layout = Layout.parse("""
     frame 5 bytes little
@@ -462,8 +451,6 @@ test "a sign-magnitude field is read from a text as from a list" {
   expect unpacked(layout, [0x02, 0x8c, 0x01, 0x5f]).values == [652, 351]
 }
 
-fn first_value(text: Str, frame: [u8]) -> Int { unpacked(Layout.parse(text), frame).values[0] }
-
 test "a sign-magnitude field's value is rounded as usual" {
   (byte, value) = each((0x01, 13), (0x81, -13), (0x7f, 1588), (0xff, -1588))
   expect first_value("frame 1 byte\nt 0 8 sign-magnitude 0 25 / 2", [u8(byte)]) == value
@@ -516,9 +503,6 @@ test "sign-magnitude is one word in lower case, and stands in place of signed" {
 test "sign-magnitude is a good name for a field" {
   expect first_value("frame 1 byte\nsign-magnitude 0 8 signed 0 1", [0x81]) == -127
 }
-
-// A layout for two bytes whose only field is on line 2.
-fn with_line(line: Str) -> Text { "frame 2 bytes\n{line}" }
 
 const divides_all =
   "the denominator divides every coefficient, so if you mean that, put a space before the `/`"
