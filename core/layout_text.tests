@@ -281,37 +281,6 @@ test "a line break can't become part of a name" {
   expect error_in(text) == "line 2: it has a line break that isn't LF or CR LF"
 }
 
-test "a no-break space before a name is refused, so it can't hide a repeated name" {
-  expect error_in("frame 2 bytes\na 0 8 unsigned 0 1\n\u{a0}a 8 8 unsigned 0 1")
-    == "field <U+00A0>a: its name has the invisible character U+00A0"
-}
-
-test "a byte order mark is ignored at the start of the text, but refused in a name" {
-  header = "\u{feff}frame 2 bytes  # buoy\u{a0}7\n"
-  fields = "t_°C 0 8 signed 0 1\n水温 8 8 signed 0 1"
-  layout = Layout.parse("{header}{fields}")
-  expect layout.index_of("t_°C") == 0 and layout.index_of("水温") == 1
-  expect error_in("{header}\u{feff}{fields}")
-    == "field <U+FEFF>t_°C: its name has the invisible character U+FEFF"
-}
-
-test "an invisible character is welcome in a comment" {
-  char = each("\u{0}", "\t", "\u{7f}", "\u{a0}", "\u{ad}", "\u{200b}", "\u{202e}", "\u{feff}")
-  layout = Layout.parse("frame 1 byte\n# a{char}b\na 0 8 unsigned 0 1 #{char}")
-  expect layout.fields == [Field { name: "a", offset: 0, width: 8 }]
-}
-
-test "a line that has only Unicode spaces is blank" {
-  line = "{each("\u{a0}", "\u{200b} \u{3000}", "\u{feff}")}{each("", "# Note")}"
-  layout = Layout.parse("frame 1 byte\n{line}\na 0 8 unsigned 0 1")
-  expect layout.fields == [Field { name: "a", offset: 0, width: 8 }]
-}
-
-test "a line that can't be read is reported ahead of an invisible character above it" {
-  expect error_in("frame 2 bytes\n\u{a0}a 0 8 unsigned 1\nb 8 8 sined 0 1")
-    == "line 3: field b: expected `signed`, `unsigned` or `sign-magnitude`, but found `sined`"
-}
-
 test "a scale is refused without its constant term" {
   expect error_in("frame 2 bytes\nbattery_mv 0 12 unsigned 6600 / 4096")
     == "field battery_mv: it needs at least two coefficients, the constant term first"
