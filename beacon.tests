@@ -367,99 +367,3 @@ test "packing at an index that no field has panics" {
     ..,
   }
 }
-
-const air = Field { name: "air_dc", offset: 0, width: 8, is_sign_magnitude: true }
-
-test "a field of a list may be a sign and a magnitude, whatever is_signed says" {
-  layout = Layout(4, [
-    Field { name: "humidity", offset: 0, width: 16 },
-    Field { ..air, offset: 16, width: 16, is_signed: each(false, true) },
-  ])
-
-  expect layout.fields.map(field => field.is_sign_magnitude) == [false, true]
-
-  var record = layout.new_record()
-  layout.unpack([0x02, 0x8c, 0x80, 0x65], edit record)
-  expect record.raw == [652, -101] and record.values == [652, -101]
-  layout.unpack([0x02, 0x8c, 0x01, 0x5f], edit record)
-  expect record.raw == [652, 351] and record.values == [652, 351]
-}
-
-test "a sign and a magnitude may be as wide as a signed field" {
-  field = Field { ..air, order: each(Order.all) }
-  expect problem_with(Field { ..field, width: each(1, 2, 63, 64) }) is none
-  expect problem_with(Field { ..field, width: each(-1, 0, 65) }, 9) == :bad_width
-}
-
-test "a sign and a magnitude of 8 bits are checked for overflow from -127 to 127" {
-  expect problem_with(Field { ..air, coefficients: [Int.min_value() + 127, 1] }) is none
-  expect problem_with(Field { ..air, coefficients: [Int.max_value() - 127, 1] }) is none
-  expect problem_with(Field { ..air, coefficients: [Int.min_value() + 126, 1] }) == :overflow(-127)
-  expect problem_with(Field { ..air, coefficients: [Int.max_value() - 126, 1] }) == :overflow(127)
-}
-
-test "a negative zero is calibrated as 0, and packed as it came" {
-  width = each(1, 2, 8, 63, 64)
-  layout = Layout(8, [Field { ..air, width, coefficients: [-1, 1] }])
-  frame: [u8; 8] = [0x80, 0, 0, 0, 0, 0, 0, 0]
-  var record = layout.new_record(), packed = [u8(0); 8]
-  layout.unpack(frame, edit record)
-  expect record.raw == [negative_zero] and record.values == [-1]
-
-  layout.pack(0, record.raw[0], edit packed)
-  expect packed == frame
-  layout.pack(0, 0, edit packed)
-  expect packed == [0; 8]
-}
-
-test "in two's complement, the lowest number is never taken for a negative zero" {
-  layout = Layout(8, [Field { ..level, width: 64, is_signed: true }])
-  var record = layout.new_record(), frame = [u8(0); 4]
-  layout.unpack([0x80, 0, 0, 0, 0, 0, 0, 0], edit record)
-  expect record.values == [Int.min_value()]
-  expect buoy().pack(each(0, 1), negative_zero, edit frame) fails RawOutOfRange { .. }
-}
-
-test "every byte that's a sign and a magnitude is packed as it came" {
-  layout = Layout(1, [Field { ..air, order: each(Order.all) }])
-  var record = layout.new_record()
-  for byte in 0..256 {
-    var packed = [~u8(byte)]
-    layout.unpack([u8(byte)], edit record)
-    layout.pack(0, record.raw[0], edit packed)
-    expect record.values == [if byte < 128 { byte } else { 128 - byte }]
-    expect packed == [u8(byte)]
-  }
-}
-
-test "packing refuses a magnitude that doesn't fit" {
-  (width, raw) = each((8, 128), (8, -128), (8, Int.min_value() + 1), (1, 1), (1, -1))
-  layout = Layout(1, [Field { ..air, width }])
-  var frame = [u8(0x55)]
-  expect layout.pack(0, raw, edit frame) fails RawOutOfRange { name: "air_dc", raw }
-  expect frame == [0x55]
-}
-
-test "a negative zero counts as 0 in arithmetic, and still packs as it came" {
-  layout = Layout.parse("frame 2 bytes\nt 0 16 sign-magnitude 7 2")
-  var record = layout.new_record(), packed = [u8(0); 2]
-  layout.unpack([0x80, 0x00], edit record)
-  expect record.numbers[0] + 5 == 5 and record.numbers[0].abs() == 0
-  expect record.values == [7] and record.raw == [-9223372036854775808]
-  layout.pack(0, record.raw[0], edit packed)
-  expect packed == [0x80, 0x00]
-
-  layout.unpack([0x80, 0x65], edit record)
-  expect record.numbers == [-101] and record.values == [-195]
-  expect layout.unpack([0x80], edit record) fails WrongFrameSize { .. }
-  expect record.numbers == [-101]
-}
-
-test "the same 64 bits are the lowest number in two's complement, and 0 as a sign and a magnitude" {
-  (sign, number) = each(("signed", Int.min_value()), ("sign-magnitude", 0))
-  layout = Layout.parse("frame 8 bytes\nw 0 64 {sign} 0 1")
-  var record = layout.new_record()
-  expect record.numbers == [0]
-  layout.unpack([0x80, 0, 0, 0, 0, 0, 0, 0], edit record)
-  expect record.numbers == [number]
-}

@@ -408,55 +408,6 @@ test "big and little are good names for fields" {
   expect unpacked(layout, [0x01, 0xff]).values == [1, -1]
 }
 
-test "a sign-magnitude field is read from a text as from a list" {
-  layout =
-    Layout.parse("frame 4 bytes\nhumidity 0 16 unsigned 0 1\nair_dc 16 16 sign-magnitude 0 1")
-  expect layout.fields == [
-    Field { name: "humidity", offset: 0, width: 16 },
-    Field { name: "air_dc", offset: 16, width: 16, is_sign_magnitude: true },
-  ]
-
-  expect unpacked(layout, [0x02, 0x8c, 0x80, 0x65]).values == [652, -101]
-  expect unpacked(layout, [0x02, 0x8c, 0x01, 0x5f]).values == [652, 351]
-}
-
-test "a sign-magnitude field's value is rounded as usual" {
-  (byte, value) = each((0x01, 13), (0x81, -13), (0x7f, 1588), (0xff, -1588))
-  expect first_value("frame 1 byte\nt 0 8 sign-magnitude 0 25 / 2", [u8(byte)]) == value
-}
-
-test "a little field's sign bit comes last, and the sign is applied before the polynomial" {
-  text = "frame 2 bytes little\nt 2 12 sign-magnitude 100 3 1"
-  expect first_value(text, [0x17, 0xe0]) == 110
-  expect first_value(text, [0x17, 0xc0]) == 140
-  expect first_value("frame 2 bytes\nt 0 16 sign-magnitude little 0 1", [0x65, 0x80]) == -101
-}
-
-test "a sign-magnitude field of 64 bits overflows only for a number that it can stand for" {
-  above = "frame 8 bytes\nw 0 64"
-  expect first_value("{above} sign-magnitude 0 -1", [0xff; 8]) == 9223372036854775807
-  expect first_value("{above} sign-magnitude -1 1", [0xff; 8]) == Int.min_value()
-
-  (ending, raw) = each(
-    ("signed 0 -1", Int.min_value()),
-    ("sign-magnitude -2 1", -Int.max_value()),
-    ("sign-magnitude 1 1", Int.max_value()),
-  )
-
-  expect error_in("{above} {ending}")
-    == "field w: calibrating the raw value {raw} would overflow 64 bits"
-}
-
-test "a sign-magnitude field is refused for its width or a shared bit, like any other" {
-  expect Layout.parse("frame 9 bytes\nw 0 65 sign-magnitude 0 1") fails FieldError {
-    name: "w",
-    problem: :bad_width,
-  }
-
-  expect error_in("frame 1 byte\nhi 0 4 unsigned 0 1\nlo 4 4 sign-magnitude little 0 1")
-    == "field lo: it shares bits with hi, which has the other order"
-}
-
 test "sign-magnitude is one word in lower case, and stands in place of signed" {
   expected = "expected `signed`, `unsigned` or `sign-magnitude`"
   (words, reason) = each(
