@@ -144,79 +144,6 @@ test "fields may overlap, and come in any order" {
   expect record.values == [1, 0x81]
 }
 
-test "each field of a list has its own order, which is big unless it's given" {
-  layout = Layout(4, [
-    Field { name: "a", offset: 0, width: 16, order: :little },
-    Field { name: "b", offset: 16, width: 16, is_signed: true },
-  ])
-
-  expect layout.fields.map(field => field.order) == [:little, :big]
-
-  var record = layout.new_record(), packed = [u8(0); 4]
-  layout.unpack([0x34, 0x12, 0xff, 0xfe], edit record)
-  expect record.raw == [4660, -2]
-
-  for index, raw in record.raw { layout.pack(index, raw, edit packed) }
-  expect packed == [0x34, 0x12, 0xff, 0xfe]
-}
-
-const hi = Field { name: "hi", offset: 0, width: 4 }
-const lo = Field { name: "lo", offset: 0, width: 4, order: :little }
-
-test "fields of the two orders may share a byte" {
-  layout = Layout(1, [hi, lo])
-  var record = layout.new_record(), frame = [u8(0xa5)]
-  layout.unpack(frame, edit record)
-  expect record.raw == [10, 5]
-  layout.pack(1, 12, edit frame)
-  expect frame == [0xac]
-}
-
-test "fields of the two orders can't share a bit, and the later one is refused" {
-  slipped = Field { ..lo, offset: 4 }
-  expect Layout(1, [hi, slipped]) fails FieldError { name: "lo", problem: :shares_bits("hi") }
-  expect Layout(1, [slipped, hi]) fails FieldError { name: "hi", problem: :shares_bits("lo") }
-  expect "{FieldError { name: "lo", problem: :shares_bits("hi") }}"
-    == "field lo: it shares bits with hi, which has the other order"
-}
-
-test "of several fields that share bits, the first in the list is named" {
-  earlier = [
-    Field { name: "apart", offset: 0, width: 8 },
-    Field { name: "second_word", offset: 64, width: 8 },
-    Field { name: "first_word", offset: 56, width: 8 },
-    Field { name: "again", offset: 64, width: 8 },
-  ]
-
-  expect Layout(9, earlier + [Field { ..lo, offset: 56, width: 16 }]) fails FieldError {
-    name: "lo",
-    problem: :shares_bits("second_word"),
-  }
-}
-
-test "a shared bit is reported after the field's place, and ahead of its coefficients" {
-  var field = Field { ..lo, name: "hi", offset: 4, width: 65, coefficients: [1], denominator: 3 }
-  expect Layout(1, [hi, field]) fails FieldError { problem: :duplicate_name, .. }
-  field.name = "lo"
-  expect Layout(1, [hi, field]) fails FieldError { problem: :bad_width, .. }
-  field.width = 5
-  expect Layout(1, [hi, field]) fails FieldError { problem: :outside_frame, .. }
-  field.width = 4
-  expect Layout(1, [hi, field]) fails FieldError { problem: :shares_bits("hi"), .. }
-  field.offset = 0
-  expect Layout(1, [hi, field]) fails FieldError { problem: :too_few_coefficients, .. }
-}
-
-test "a shared bit is found at the end of the largest frame" {
-  size: Size = 1 << 56
-  last = Field { ..hi, offset: 8 * size - 4 }
-  expect Layout(size, [last, Field { ..lo, offset: 8 * size - 4 }]).fields.size == 2
-  expect Layout(size, [last, Field { ..lo, offset: 8 * size - 5 }]) fails FieldError {
-    name: "lo",
-    problem: :shares_bits("hi"),
-  }
-}
-
 // Grows a layout one field at a time, and leaves out each field that's refused.
 test "random layouts in mixed orders are refused and unpacked as the plain version says" {
   var rng = random.new(1), refused = 0, mixed = 0

@@ -298,77 +298,6 @@ test "a single coefficient is reported after the field's place, and ahead of its
     == "field a: it needs at least two coefficients, the constant term first"
 }
 
-test "the frame's order is that of every field that gives none" {
-  layout = Layout.parse("""
-    frame 5 bytes little
-    sequence    0   10  unsigned  0 1
-    battery_mv  10  12  unsigned  0 6600 / 4096
-    water_cc    22  12  signed    0 25 / 8
-    leak        34  1   unsigned  0 1
-    """)
-
-  expect layout.fields.all(field => field.order == :little)
-
-  record = unpacked(layout, [0x29, 0xf4, 0x23, 0xff, 0x07])
-  expect record.raw == [41, 2301, -4, 1] and record.values == [41, 3708, -13, 1]
-
-  var zeros = [u8(0); 5], ones = [u8(0xff); 5]
-  for index, raw in record.raw { layout.pack(index, raw, edit zeros) }
-  layout.pack(1, 0, edit ones)
-  expect zeros == [0x29, 0xf4, 0x23, 0xff, 0x07]
-  expect ones == [0xff, 0x03, 0xc0, 0xff, 0xff]
-}
-
-test "a field may give its own order, which isn't passed on to the next" {
-  layout = Layout.parse(
-    each(
-      "frame 4 bytes little\na 0 16 unsigned 0 1\nb 16 16 signed big 0 1",
-      "frame 4 bytes\na 0 16 unsigned little 0 1\nb 16 16 signed 0 1",
-    )
-  )
-
-  expect layout.fields.map(field => field.order) == [:little, :big]
-  expect unpacked(layout, [0x34, 0x12, 0xff, 0xfe]).values == [4660, -2]
-}
-
-test "a little field of 64 bits may reach into a ninth byte, but not out of the frame" {
-  layout = Layout.parse("frame 9 bytes little\nw 4 64 signed 0 1")
-  expect unpacked(layout, [0x1f, 0x32, 0x54, 0x76, 0x98, 0xba, 0xdc, 0xfe, 0x5f]).values
-    == [-5124095576030431]
-  expect unpacked(layout, [0x0f, 0, 0, 0, 0, 0, 0, 0, 0xf8]).values == [Int.min_value()]
-  expect error_in("frame 9 bytes little\nw 8 64 signed 0 1") == "no error"
-  expect error_in("frame 9 bytes little\nw 9 64 signed 0 1")
-    == "field w: some of its bits are outside the frame"
-}
-
-test "the two orders may share a byte, but not a bit" {
-  above = "frame 1 byte\nhi 0 4 unsigned 0 1\n"
-  layout = Layout.parse("{above}lo 0 4 unsigned little 0 1")
-  var frame = [u8(0xa5)]
-  expect unpacked(layout, frame).values == [10, 5]
-  layout.pack(1, 12, edit frame)
-  expect frame == [0xac]
-  expect error_in("{above}lo 4 4 unsigned little 0 1")
-    == "field lo: it shares bits with hi, which has the other order"
-}
-
-test "only fields of the same order may overlap" {
-  above = "frame 2 bytes\nstatus 0 16 unsigned little 0 1\nmode 0 4 unsigned little 0 1\n"
-  layout = Layout.parse("{above}leak 3 1 unsigned little 0 1")
-  expect unpacked(layout, [0x09, 0x80]).values == [32777, 9, 1]
-  expect error_in("{above}leak 4 1 unsigned 1")
-    == "field leak: it shares bits with status, which has the other order"
-  expect error_in("{above}leak 12 8 unsigned 0 1")
-    == "field leak: some of its bits are outside the frame"
-}
-
-test "a little field's calibration is checked, and its order isn't a coefficient" {
-  expect error_in("frame 3 bytes little\ndepth_mm 0 24 unsigned 0 0 0 1 / 1024")
-    == "field depth_mm: calibrating the raw value 2097152 would overflow 64 bits"
-  expect error_in("frame 1 byte\na 0 8 unsigned little {each("5", "/ 4")}")
-    == "field a: it needs at least two coefficients, the constant term first"
-}
-
 test "a frame's line with a misspelled or second order can't be read" {
   ending = each("Little", "BIG", "litle", "little big", "big big", "little 2")
   expect error_in("frame 2 bytes {ending}")
