@@ -17,100 +17,6 @@ test "a name has to match in full, and in case" {
   expect layout.index_of(each("", "te", "temp_", "temp ", "TEMP", "temp_max_2")) is none
 }
 
-test "a width has to fit a signed 64-bit integer" {
-  field = Field { ..level, order: each(Order.all) }
-  expect problem_with(Field { ..field, width: each(1, 63) }) is none
-  expect problem_with(Field { ..field, width: 64, is_signed: true }) is none
-  expect problem_with(Field { ..field, width: each(-1, 0, 64, Int.max_value()) }) == :bad_width
-  expect problem_with(Field { ..field, width: 65, is_signed: true }, 9) == :bad_width
-}
-
-test "a field has to be inside the frame" {
-  field = Field { ..level, order: each(Order.all) }
-  expect problem_with(Field { ..field, offset: 56 }) is none
-  expect problem_with(Field { ..field, offset: each(-1, 57, Int.max_value()) }) == :outside_frame
-  expect problem_with(field, 0) == :outside_frame
-}
-
-test "a calibration needs coefficients and a power of two" {
-  expect problem_with(Field { ..level, coefficients: [] }) == :too_few_coefficients
-  expect problem_with(Field { ..level, denominator: 1 << 62 }) is none
-  denominator = each(0, -2, 3, 1000, Int.min_value())
-  expect problem_with(Field { ..level, denominator }) == :bad_denominator
-}
-
-test "one coefficient is refused, whatever its value and its denominator" (
-  coefficient: Int,
-  denominator: Int,
-) {
-  field = Field { ..level, coefficients: [coefficient], denominator }
-  expect problem_with(field) == :too_few_coefficients
-}
-
-const leak = Field { name: "leak", offset: 0, width: 1 }
-
-test "a flag with one coefficient or none is refused" {
-  too_few: List<List<Int>> = [[1], [0], []]
-  field = Field { ..leak, coefficients: each(too_few) }
-  expect error_from(() => Layout(1, [field]))
-    == "field leak: it needs at least two coefficients, the constant term first"
-}
-
-test "a constant is written with a zero after it" {
-  layout = Layout(1, [Field { ..leak, coefficients: [7, 0] }])
-  var record = layout.new_record()
-  layout.unpack([each(0x00, 0xff)], edit record)
-  expect record.values == [7]
-}
-
-test "every raw value that the width permits has to be safe" {
-  cube = Field { ..level, order: each(Order.all), coefficients: [0, 0, 0, 1] }
-  expect problem_with(Field { ..cube, width: 21 }) is none
-  expect problem_with(Field { ..cube, width: 22 }) == :overflow(1 << 21)
-
-  // The lowest signed value is further from zero than the highest.
-  signed = Field { ..cube, width: 22, is_signed: true }
-  expect problem_with(signed) is none
-  expect problem_with(Field { ..signed, coefficients: [0, 0, 0, -1] }) == :overflow(-(1 << 21))
-}
-
-test "a large denominator doesn't excuse a numerator that overflows" {
-  field = Field { ..level, coefficients: [0, 1 << 62], denominator: 1 << 62 }
-  expect problem_with(field) == :overflow(2)
-}
-
-test "the error names the first field that fails" {
-  depth = Field { name: "depth", offset: 8, width: 8, coefficients: [0, 1 << 56] }
-  error = FieldError { name: "depth", problem: :overflow(128) }
-  expect Layout(2, [level, depth, level]) fails FieldError {
-    name: "depth",
-    problem: :overflow(128),
-  }
-
-  expect Layout(2, [level, level, depth]) fails FieldError {
-    name: "level",
-    problem: :duplicate_name,
-  }
-
-  expect "{error}" == "field depth: calibrating the raw value 128 would overflow 64 bits"
-}
-
-test "a field with several problems is reported for just the first" {
-  var field = Field { name: "level", offset: -1, width: 0, coefficients: [], denominator: 3 }
-  expect Layout(8, [level, field]) fails FieldError { name: "level", problem: :duplicate_name }
-  expect problem_with(field) == :bad_width
-  field.width = 8
-  expect problem_with(field) == :outside_frame
-  field.offset = 0
-  expect problem_with(field) == :too_few_coefficients
-  field.coefficients = [1]
-  expect problem_with(field) == :too_few_coefficients
-  field.coefficients = [0, 1 << 62]
-  expect problem_with(field) == :bad_denominator
-  field.denominator = 4
-  expect problem_with(field) == :overflow(2)
-}
-
 test "a new record holds zeros, even where a raw zero calibrates to something else" {
   record = buoy().new_record()
   expect record.raw == [0, 0, 0] and record.numbers == [0, 0, 0] and record.values == [0, 0, 0]

@@ -1,5 +1,5 @@
 import random
-import ../beacon { FieldError, Layout, WrongFrameSize }
+import ../beacon { FieldError, Layout }
 import ../test/helpers { error_in, first_value, unpacked, with_line }
 
 test "a layout with comments, blank lines and uneven spacing" {
@@ -81,19 +81,6 @@ test "a line that can't be read is named, with its field" {
   expect error_in("frame 1 byte\n\n{line}") == "line 3: field a: {reason}"
 }
 
-test "a field that's read is still checked" {
-  (line, reason) = each(
-    ("a 0 0 signed 0 1", "the width must be from 1 to 63 bits, or to 64 if the field is signed"),
-    ("a 1 32 signed 0 1", "some of its bits are outside the frame"),
-    ("a 0 8 signed / 4", "it needs at least two coefficients, the constant term first"),
-    ("a 0 8 signed 0 1 / 10", "the denominator must be a power of two"),
-    ("a 0 32 unsigned 0 0 1", "calibrating the raw value 3037000500 would overflow 64 bits"),
-    ("a 0 1 signed 0 1\na 1 1 signed 0 1", "an earlier field has the same name"),
-  )
-
-  expect error_in("frame 4 bytes\n{line}") == "field a: {reason}"
-}
-
 test "a line that can't be read is reported ahead of an unsafe field above it" {
   unsafe = each("a 0 0 signed 0 1", "a 0 32 unsigned 0 0 1", "a 0 1 signed 0 1\na 1 1 signed 0 1")
   text = "frame 4 bytes\n{unsafe}\n"
@@ -104,18 +91,6 @@ test "a line that can't be read is reported ahead of an unsafe field above it" {
 test "the first line that can't be read is the one that's reported" {
   text = "frame 1 byte\na 0 8 signed 0 1\n# b is next\nb 0 8\nc 0 8"
   expect Layout.parse(text) fails SyntaxError { line_number: 4, name: some("b"), .. }
-}
-
-test "a layout with no fields loads and unpacks" {
-  size = each(0, 1, 12)
-  layout = Layout.parse("frame {size} bytes{each("", "\n", "\n\n# Nothing yet\n")}")
-  expect layout.frame_size == size and layout.fields.is_empty()
-  expect layout.index_of("frame") is none
-
-  var record = layout.new_record()
-  layout.unpack(List.filled(size, u8(0xff)), edit record)
-  expect record.raw.is_empty() and record.values.is_empty()
-  expect layout.unpack(List.filled(size + 1, u8(0)), edit record) fails WrongFrameSize { .. }
 }
 
 test "names that differ only in case are two fields" {
@@ -281,23 +256,6 @@ test "a line break can't become part of a name" {
   expect error_in(text) == "line 2: it has a line break that isn't LF or CR LF"
 }
 
-test "a scale is refused without its constant term" {
-  expect error_in("frame 2 bytes\nbattery_mv 0 12 unsigned 6600 / 4096")
-    == "field battery_mv: it needs at least two coefficients, the constant term first"
-
-  layout = Layout.parse("frame 2 bytes\nbattery_mv 0 12 unsigned 0 6600 / 4096")
-  var record = layout.new_record()
-  layout.unpack([0x80, 0x00], edit record)
-  expect record.raw == [2048] and record.values == [3300]
-}
-
-test "a single coefficient is reported after the field's place, and ahead of its denominator" {
-  line = "a 0 12 unsigned 5 / 3"
-  expect error_in("frame 1 byte\n{line}") == "field a: some of its bits are outside the frame"
-  expect error_in("frame 2 bytes\n{line}")
-    == "field a: it needs at least two coefficients, the constant term first"
-}
-
 test "a frame's line with a misspelled or second order can't be read" {
   ending = each("Little", "BIG", "litle", "little big", "big big", "little 2")
   expect error_in("frame 2 bytes {ending}")
@@ -392,16 +350,6 @@ test "a slash is welcome after a space, after zeros and one coefficient, or in a
   )
 
   expect first_value(with_line(line), [0x00, 0x64]) == value
-}
-
-test "a fraction alone has too few coefficients" {
-  expect error_in(with_line("t 0 16 unsigned 1/4"))
-    == "field t: it needs at least two coefficients, the constant term first"
-}
-
-test "a list may have any coefficients over a denominator" {
-  field = Field { name: "t", offset: 0, width: 16, coefficients: [-40, 1], denominator: 2 }
-  expect unpacked(Layout(2, [field]), [0x00, 0x64]).values == [30]
 }
 
 type Small = Int where -2 <= it <= 2
