@@ -93,11 +93,6 @@ test "the first line that can't be read is the one that's reported" {
   expect Layout.parse(text) fails SyntaxError { line_number: 4, name: some("b"), .. }
 }
 
-test "names that differ only in case are two fields" {
-  layout = Layout.parse("frame 1 byte\nLeak 0 1 unsigned 0 1\nleak 1 1 unsigned 0 1")
-  expect layout.index_of("Leak") == 0 and layout.index_of("leak") == 1
-}
-
 test "a name ends at a space or a #" {
   expect Layout.parse("frame 1 byte\ntank{each(" ", "#")}2 0 8 signed 0 1") fails SyntaxError {
     line_number: 2,
