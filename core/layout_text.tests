@@ -395,7 +395,7 @@ fn pick(edit rng: random.Rng, choices: [Str]) -> Text { choices[rng.below(choice
 
 // A safe field for a frame of 32 bytes, of which each order has half. Its name ends with `number`,
 // so that names are distinct.
-fn random_field(edit rng: random.Rng, number: Int) -> Field {
+fn random_safe_field(edit rng: random.Rng, number: Int) -> Field {
   stem = pick(edit rng, ["", "Leak", "wind_m/s", "°C", "signed", "-", "long_".repeat(20)])
   order = Order.all[rng.below(2)]
   sign = rng.below(3)
@@ -455,7 +455,7 @@ fn write_layout(edit rng: random.Rng, fields: [Field]) -> Text {
 
 test "a layout loads as the fields that were written, however it's laid out" (seed: Int) {
   var rng = random.new(seed)
-  fields = List.filled_by(rng.below(50), number => random_field(edit rng, number))
+  fields = List.filled_by(rng.below(50), number => random_safe_field(edit rng, number))
   text = write_layout(edit rng, fields)
   for version in [text[..], text.trim_end()] {
     layout = Layout.parse(version)
@@ -466,7 +466,7 @@ test "a layout loads as the fields that were written, however it's laid out" (se
 
 test "an error's line number counts comments and blank lines" (seed: Int) {
   var rng = random.new(seed)
-  fields = List.filled_by(rng.below(10), number => random_field(edit rng, number))
+  fields = List.filled_by(rng.below(10), number => random_safe_field(edit rng, number))
   above = write_layout(edit rng, fields)
   expect Layout.parse("{above}bad 0 8\nnext 0 8 signed 0 1") fails SyntaxError {
     line_number: above.count("\n") + 1,
@@ -477,7 +477,7 @@ test "an error's line number counts comments and blank lines" (seed: Int) {
 
 test "whatever ends its lines, a layout never loads as other fields than were written" (seed: Int) {
   var rng = random.new(seed), text = ""
-  fields = List.filled_by(1 + rng.below(5), number => random_field(edit rng, number))
+  fields = List.filled_by(1 + rng.below(5), number => random_safe_field(edit rng, number))
   for line in write_layout(edit rng, fields).lines() {
     text.add(line)
     text.add(

@@ -35,7 +35,7 @@ test "a peak between the ends is found, and one that just fits is allowed" {
   expect first_overflow([most - peak * peak + 1, 2 * peak, -1], 0, 2 * peak) == peak
 }
 
-test "leading zeros and high degrees do no harm" {
+test "high degrees, and zeros for the highest powers, do no harm" {
   expect first_overflow([0, 1, 0, 0, 0], least, most) is none
   expect first_overflow(List.filled(1000, 1), -1, 1) is none
   expect first_overflow(List.filled(1000, 1), -1, 2) == 2

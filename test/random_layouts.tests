@@ -6,7 +6,7 @@ import ./helpers { problem_with }
 import ./plain
 
 // The field is inside the frame, but may overflow.
-fn random_field(edit rng: random.Rng, name: Str, order: Order, frame_size: Size) -> Field {
+fn random_field_in_frame(edit rng: random.Rng, name: Str, order: Order, frame_size: Size) -> Field {
   width = 1 + rng.below(min(8 * frame_size, 64))
   Field {
     name,
@@ -28,7 +28,7 @@ test "random layouts unpack as the plain version does" {
   for _ in 0..200 {
     size = 1 + rng.below(24)
     fields = List
-      .filled_by(8, i => random_field(edit rng, "f{i}", order, size))
+      .filled_by(8, i => random_field_in_frame(edit rng, "f{i}", order, size))
       .filter(field => problem_with(field, size) is none)
 
     accepted += fields.size
@@ -59,7 +59,7 @@ test "random layouts in mixed orders are refused and unpacked as the plain versi
     var fields = List<Field>()
     for number in 0..12 {
       field = Field {
-        ..random_field(edit rng, "f{number}", Order.all[rng.below(2)], size),
+        ..random_field_in_frame(edit rng, "f{number}", Order.all[rng.below(2)], size),
         coefficients: [0, 1],
       }
 
