@@ -2,8 +2,8 @@
 
 import sim
 import tasks
-import ../beacon { RawOutOfRange, WrongFrameSize }
-import ./helpers { buoy, error_from }
+import ../beacon { Layout, RawOutOfRange, WrongFrameSize }
+import ./helpers { buoy, error_from, unpacked }
 
 test "packing a record gives back its frame, apart from the bit that no field has" (
   frame: [u8; 4],
@@ -13,6 +13,15 @@ test "packing a record gives back its frame, apart from the bit that no field ha
   layout.unpack(frame, edit record)
   for index, raw in record.raw { layout.pack(index, raw, edit packed) }
   expect packed == [frame[0], frame[1], frame[2], frame[3] & 0xfe]
+}
+
+test "packing a field can change the reading of one that overlaps it" {
+  layout = Layout.parse("frame 2 bytes\na 0 12 unsigned 0 1\nb 8 8 unsigned 0 1")
+  var frame = [u8(0); 2]
+  layout.pack(0, 4095, edit frame)
+  expect frame == [0xff, 0xf0]
+  layout.pack(1, 0, edit frame)
+  expect frame == [0xff, 0x00] and unpacked(layout, frame).values[0] == 4080
 }
 
 test "packing refuses a raw value that doesn't fit, and changes nothing" {

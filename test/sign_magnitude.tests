@@ -137,6 +137,18 @@ test "a negative zero counts as 0 in arithmetic, and still packs as it came" {
   expect record.numbers == [-101]
 }
 
+test "a sign with no magnitude is one zero or the other, and so is safe with any scale" {
+  layout = Layout.parse("frame 1 byte little\ns 7 1 sign-magnitude 3 9223372036854775807 / 2")
+  (byte, raw) = each((0x80, -9223372036854775808), (0x7f, 0))
+  record = unpacked(layout, [u8(byte)])
+  expect record.raw == [raw] and record.numbers == [0] and record.values == [2]
+
+  var frame = [u8(0xff)]
+  layout.pack(0, 0, edit frame)
+  expect frame == [0x7f]
+  expect layout.pack(0, 1, edit frame) fails RawOutOfRange { name: "s", raw: 1 }
+}
+
 test "in two's complement, the lowest number is never taken for a negative zero" {
   layout = Layout(8, [Field { ..level, width: 64, is_signed: true }])
   var record = layout.new_record(), frame = [u8(0); 4]

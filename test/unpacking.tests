@@ -60,6 +60,14 @@ test "fields may overlap, and come in any order" {
   expect record.values == [1, 0x81]
 }
 
+test "another layout's record is filled in this one's sequence, if it has as many fields" {
+  first = Layout.parse("frame 2 bytes\nmv 0 8 unsigned 0 20\ncc 8 8 signed 0 1")
+  second = Layout.parse("frame 2 bytes\ncc 0 8 signed 0 1\nmv 8 8 unsigned 0 20")
+  var record = first.new_record()
+  second.unpack([0x05, 0xc8], edit record)
+  expect record.values == [5, 4000]
+}
+
 test "unpacking into a record for another number of fields panics" {
   sim.allow_panics(1)
   other = Layout(4, List.filled_by(each(0, 2, 4), i => Field { ..level, name: "f{i}" }))
