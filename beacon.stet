@@ -150,27 +150,21 @@ pub fn Layout.new(frame_size: Size, fields: [Field]) -> Layout fails FieldError 
       names.has(name) == any done in 0..index { fields[done].name == name }
     }
 
-    if first_invisible(field.name) is some(char) {
-      fail FieldError { name: field.name, problem: :invisible_character(char) }
-    }
+    {
+      if first_invisible(field.name) is some(char) { fail Problem.invisible_character(char) }
+      if names.has(field.name) { fail Problem.duplicate_name }
+      names.add(field.name)
 
-    if names.has(field.name) {
-      fail FieldError { name: field.name, problem: :duplicate_name }
-    }
+      place = field.place_in(frame_size)
+      if occupancy.first_clash(place) is some(earlier) {
+        fail Problem.shares_bits(fields[earlier].name)
+      }
 
-    names.add(field.name)
-    place = field.place_in(frame_size) catch problem {
+      occupancy.add(place)
+      decoders.push(Decoder(field, place))
+    } catch problem {
       fail FieldError { name: field.name, problem }
     }
-
-    if occupancy.first_clash(place) is some(earlier) {
-      fail FieldError { name: field.name, problem: :shares_bits(fields[earlier].name) }
-    }
-
-    occupancy.add(place)
-    decoders.push(Decoder(field, place) catch problem {
-      fail FieldError { name: field.name, problem }
-    })
   }
 
   Layout { frame_size, fields, decoders }
