@@ -5,6 +5,7 @@
 pub module
 
 import ./core/calibration { Calibration, is_rounded }
+import ./core/decoder { Decoder, slot_for }
 import ./core/layout_text { Draft, describes_layout, is_to_blame }
 import ./core/names { code_of, first_invisible, is_first_invisible, is_visible, show_invisible }
 import ./core/occupancy { Occupancy, share_a_bit }
@@ -128,9 +129,6 @@ RawOutOfRange is Shown {
   }
 }
 
-// A field in the form that's quickest to unpack.
-data Decoder { slot: Slot, calibration: Calibration }
-
 // Checks the fields in order, and fails at the first that can't be used safely.
 pub fn Layout.new(frame_size: Size, fields: [Field]) -> Layout fails FieldError {
   claim terminates
@@ -155,7 +153,7 @@ pub fn Layout.new(frame_size: Size, fields: [Field]) -> Layout fails FieldError 
       if names.has(field.name) { fail Problem.duplicate_name }
       names.add(field.name)
 
-      place = field.place_in(frame_size)
+      place = slot_for(field, frame_size)
       if occupancy.first_clash(place) is some(earlier) {
         fail Problem.shares_bits(fields[earlier].name)
       }
@@ -377,7 +375,7 @@ spec fn is_first_fault(fields: [Field], frame_size: Size, name: Str, problem: Pr
 }
 
 // Whether this is true of the field by itself, without looking at its name or at the others.
-spec fn Field.has_problem(self, problem: Problem, frame_size: Size) -> Bool {
+internal spec fn Field.has_problem(self, problem: Problem, frame_size: Size) -> Bool {
   match problem {
     :invisible_character(_) | :duplicate_name | :shares_bits(_) => false
     :bad_width => @width < 1 or @width > 64 or (@width == 64 and @sign() == :unsigned)
@@ -396,69 +394,14 @@ spec fn Field.first_overflows_at(self, raw: Int) -> Bool {
 
 spec fn Field.is_safe(self, frame_size: Size) -> Bool { @fits(frame_size) and @can_be_calibrated() }
 
-spec fn Field.fits(self, frame_size: Size) -> Bool {
+internal spec fn Field.fits(self, frame_size: Size) -> Bool {
   1 <= @width <= (if @sign() == :unsigned { 63 } else { 64 })
     and 0 <= @offset
     and @offset + @width <= 8 * frame_size
 }
 
-spec fn Field.can_be_calibrated(self) -> Bool {
+internal spec fn Field.can_be_calibrated(self) -> Bool {
   @coefficients.size >= 2 and @denominator.is_power_of_two() and every number: Int {
     if @can_stand_for(number) { is_safe_at(@coefficients, number) }
   }
-}
-
-fn Field.place_in(self, frame_size: Size) -> Slot fails Problem {
-  claim succeeds == @fits(frame_size)
-  claim if succeeds { @is_at(result) }
-  claim if fails Problem(problem) { @has_problem(problem, frame_size) }
-
-  width = Width.of(@width) else fail :bad_width
-  if width == 64 and @sign() == :unsigned { fail :bad_width }
-  if not (0 <= @offset <= 8 * frame_size - width) { fail :outside_frame }
-  Slot(@order, @offset, width, @sign(), frame_size)
-}
-
-fn Decoder.new(field: Field, slot: Slot) -> Decoder fails Problem {
-  // If this were a `proved require`, a program that says `must not panic` couldn't be released with
-  // the package. slow/unattended.sh tries that.
-  require field.is_at(slot)
-  claim succeeds == field.can_be_calibrated()
-  claim if succeeds { result.slot == slot and result.calibrates(field) }
-  claim if fails Problem(problem) {
-    every frame_size: Size { field.has_problem(problem, frame_size) }
-  }
-
-  // One alone is likely to be meant as a scale, but would read the same in every frame.
-  if field.coefficients.size < 2 { fail :too_few_coefficients }
-  if not field.denominator.is_power_of_two() { fail :bad_denominator }
-
-  calibration = Calibration(
-    field.coefficients,
-    field.denominator,
-    slot.min_raw(),
-    slot.max_raw(),
-  ) catch e {
-    fail :overflow(e.raw)
-  }
-
-  Decoder { slot, calibration }
-}
-
-spec fn Decoder.is_for(self, field: Field, frame_size: Size) -> Bool {
-  field.is_at(@slot) and field.offset + field.width <= 8 * frame_size and @calibrates(field)
-}
-
-fn Field.is_at(self, slot: Slot) -> Bool {
-  slot.order == @order
-    and slot.offset() == @offset
-    and slot.width == @width
-    and slot.sign == @sign()
-}
-
-spec fn Decoder.calibrates(self, field: Field) -> Bool {
-  @calibration.coefficients == field.coefficients
-    and @calibration.denominator() == field.denominator
-    and @calibration.low == @slot.min_raw()
-    and @calibration.high == @slot.max_raw()
 }
