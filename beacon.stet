@@ -23,8 +23,8 @@ pub type Order = slot.Order
 pub const negative_zero: Int = slot.negative_zero
 
 // A field as an operator describes it. `offset` and `width` count bits, in the field's own order.
-// With the coefficients `[c0, c1, c2]`, its value is
-// `(c0 + c1 * raw + c2 * raw * raw) / denominator`.
+// With the coefficients `[c0, c1, c2]`, its value is `(c0 + c1 * n + c2 * n * n) / denominator`,
+// where `n` is the plain number that its bits stand for.
 //
 // `is_signed` means two's complement. With `is_sign_magnitude`, the most significant bit is a sign
 // and the others are a magnitude, whatever `is_signed` says.
@@ -51,7 +51,7 @@ internal fn Field.sign(self) -> Sign {
 
 // `invisible_character` has the first one in the field's name. `shares_bits` names the first of the
 // earlier fields that have the other order and one of this field's bits. `overflow` has the lowest
-// raw value that can't be calibrated.
+// plain number that can't be calibrated.
 pub type Problem =
   | invisible_character(Char)
   | duplicate_name
@@ -76,7 +76,7 @@ FieldError is Shown {
       :shares_bits(other) => "it shares bits with {other}, which has the other order"
       :too_few_coefficients => "it needs at least two coefficients, the constant term first"
       :bad_denominator => "the denominator must be a power of two"
-      :overflow(raw) => "calibrating the raw value {raw} would overflow 64 bits"
+      :overflow(number) => "calibrating the raw value {number} would overflow 64 bits"
     }
 
     show_invisible("field {@name}: {reason}")
@@ -107,9 +107,9 @@ pub type Layout {
   claim every field in @fields { field.coefficients.size >= 2 and is_visible(field.name) }
   claim every index in 0..@fields.size { not clashes_with_earlier(@fields, index) }
 
-// One frame's fields, in the layout's order. `raw` has their raw counts, for `pack`. `numbers` has
-// the plain numbers that their bits stand for, for arithmetic, and differs from `raw` only in
-// having 0 for a `negative_zero`. `values` has their calibrated values.
+// One frame's fields, each at its index in the layout's `fields`. `raw` has their raw counts, for
+// `pack`. `numbers` has the plain numbers that their bits stand for, for arithmetic, and differs
+// from `raw` only in having 0 for a `negative_zero`. `values` has their calibrated values.
 pub type Record {
   pub readonly raw: List<Int>,
   pub readonly numbers: List<Int>,
@@ -137,7 +137,7 @@ RawOutOfRange is Shown {
   }
 }
 
-// Checks the fields in order, and fails at the first that can't be used safely.
+// Checks the fields one by one, and fails at the first that can't be used safely.
 pub fn Layout.new(frame_size: Size, fields: [Field]) -> Layout fails FieldError {
   claim terminates
   claim succeeds == every index in 0..fields.size { is_acceptable(fields, index, frame_size) }

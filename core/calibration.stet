@@ -1,26 +1,26 @@
-// Converts raw counts to engineering units.
+// Converts plain numbers to engineering units.
 
 import ./polynomial { horner, is_safe_at, step_fits }
 
 must not panic
 
-// A polynomial over a power of two, which overflows for no raw value from `low` to `high`.
+// A polynomial over a power of two, which overflows for no number from `low` to `high`.
 pub type Calibration {
   pub readonly coefficients: List<Int>,
   pub readonly low: Int,
   pub readonly high: Int,
   shift: Shift,
 }
-  claim every raw in @low..=@high { is_safe_at(@coefficients, raw) }
+  claim every number in @low..=@high { is_safe_at(@coefficients, number) }
 
 type Shift = Int where 0 <= it <= 62
 
-pub data Overflow { raw: Int }
+pub data Overflow { number: Int }
 
 pub fn Calibration.new(coefficients: [Int], denominator: Int, low: Int, high: Int) -> Calibration
     fails Overflow {
   require denominator.is_power_of_two(), low <= high
-  claim succeeds == every raw in low..=high { is_safe_at(coefficients, raw) }
+  claim succeeds == every number in low..=high { is_safe_at(coefficients, number) }
   claim if succeeds {
     result.coefficients == coefficients
       and result.denominator() == denominator
@@ -28,13 +28,13 @@ pub fn Calibration.new(coefficients: [Int], denominator: Int, low: Int, high: In
       and result.high == high
   }
 
-  claim if fails Overflow { raw } {
-    low <= raw <= high
-      and not is_safe_at(coefficients, raw)
-      and every lower in low..raw { is_safe_at(coefficients, lower) }
+  claim if fails Overflow { number } {
+    low <= number <= high
+      and not is_safe_at(coefficients, number)
+      and every lower in low..number { is_safe_at(coefficients, lower) }
   }
 
-  if polynomial.first_overflow(coefficients, low, high) is some(raw) { fail Overflow { raw } }
+  if polynomial.first_overflow(coefficients, low, high) is some(number) { fail Overflow { number } }
   Calibration { coefficients, low, high, shift: denominator.trailing_zeros() }
 }
 
@@ -51,22 +51,22 @@ pub spec fn is_rounded(value: Int, numerator: Int, denominator: Int) -> Bool {
   }
 }
 
-pub inline fn Calibration.apply(self, raw: Int) -> Int {
-  proved require @low <= raw <= @high
-  claim is_rounded(result, horner(@coefficients, raw, 0), @denominator())
+pub inline fn Calibration.apply(self, number: Int) -> Int {
+  proved require @low <= number <= @high
+  claim is_rounded(result, horner(@coefficients, number, 0), @denominator())
 
   // Most calibrations are straight lines, which are quicker without the loop.
   if @coefficients is [intercept, slope] {
-    prove step_fits(@coefficients, raw, 0)
-    return divide_rounding(slope * raw + intercept, @shift)
+    prove step_fits(@coefficients, number, 0)
+    return divide_rounding(slope * number + intercept, @shift)
   }
 
   var numerator = 0
   for index in reverse 0..@coefficients.size {
-    invariant numerator == horner(@coefficients, raw, index)
+    invariant numerator == horner(@coefficients, number, index)
 
-    prove step_fits(@coefficients, raw, index)
-    numerator = numerator * raw + @coefficients[index]
+    prove step_fits(@coefficients, number, index)
+    numerator = numerator * number + @coefficients[index]
   }
 
   divide_rounding(numerator, @shift)

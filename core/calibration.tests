@@ -2,8 +2,9 @@ import ../test/plain
 
 test "halves round away from zero" {
   quarters = Calibration([0, 1], 4, -7, 7)
-  expect [0, 1, 2, 3, 4, 5, 6, 7].map(raw => quarters.apply(raw)) == [0, 0, 1, 1, 1, 1, 2, 2]
-  expect [-1, -2, -3, -4, -5, -6, -7].map(raw => quarters.apply(raw)) == [0, -1, -1, -1, -1, -2, -2]
+  expect [0, 1, 2, 3, 4, 5, 6, 7].map(number => quarters.apply(number)) == [0, 0, 1, 1, 1, 1, 2, 2]
+  expect [-1, -2, -3, -4, -5, -6, -7].map(number => quarters.apply(number))
+    == [0, -1, -1, -1, -1, -2, -2]
 }
 
 test "the polynomial is rounded once, as a whole" {
@@ -37,6 +38,6 @@ test "rounding agrees with the plain version around each half" {
 }
 
 test "a calibration that could overflow can't be made" {
-  expect Calibration([0, 1 << 56], 1, 0, 255) fails Overflow { raw: 128 }
+  expect Calibration([0, 1 << 56], 1, 0, 255) fails Overflow { number: 128 }
   expect Calibration([0, 1 << 56], 1, -128, 127).apply(-128) == Int.min_value()
 }

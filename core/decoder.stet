@@ -39,10 +39,10 @@ pub fn Decoder.new(field: Field, slot: Slot) -> Decoder fails Problem {
   calibration = Calibration(
     field.coefficients,
     field.denominator,
-    slot.min_raw(),
-    slot.max_raw(),
+    slot.min_number(),
+    slot.max_number(),
   ) catch e {
-    fail :overflow(e.raw)
+    fail :overflow(e.number)
   }
 
   Decoder { slot, calibration }
@@ -65,6 +65,6 @@ pub spec fn Decoder.is_for(self, field: Field, frame_size: Size) -> Bool {
 spec fn Decoder.calibrates(self, field: Field) -> Bool {
   @calibration.coefficients == field.coefficients
     and @calibration.denominator() == field.denominator
-    and @calibration.low == @slot.min_raw()
-    and @calibration.high == @slot.max_raw()
+    and @calibration.low == @slot.min_number()
+    and @calibration.high == @slot.max_number()
 }

@@ -204,7 +204,7 @@ fn parse_number(word: Str, role: Str) -> Int fails BadColumn {
 }
 
 // Whether no line has a stray break, and those that have content give this frame size, and then
-// just these fields, in order.
+// just these fields, in this sequence.
 pub spec fn describes_layout(lines: [Str], frame_size: Size, fields: [Field]) -> Bool {
   content = with_content(lines)
   content.size == fields.size + 1

@@ -2,11 +2,11 @@
 
 must not panic
 
-pub fn first_invisible(name: Str) -> Char? {
-  claim (result is none) == is_visible(name)
-  claim if result is some(char) { is_first_invisible(name, char) }
+pub fn first_invisible(text: Str) -> Char? {
+  claim (result is none) == is_visible(text)
+  claim if result is some(char) { is_first_invisible(text, char) }
 
-  name.chars.first_where(char => is_invisible(char))
+  text.chars.first_where(char => is_invisible(char))
 }
 
 // Replaces each invisible character with its code, as in `<U+200B>`.
@@ -32,14 +32,14 @@ fn is_invisible(char: Char) -> Bool {
     | '\u{2028}'..='\u{202f}' | '\u{205f}'..='\u{206f}' | '\u{3000}' | '\u{feff}'
 }
 
-// Whether the name has none of the listed characters.
-pub spec fn is_visible(name: Str) -> Bool {
-  every char in name.char_list() { not is_listed(Int(char)) }
+// Whether the text has none of the listed characters.
+pub spec fn is_visible(text: Str) -> Bool {
+  every char in text.char_list() { not is_listed(Int(char)) }
 }
 
-// Whether the name has this character, and it's the first that's listed.
-pub spec fn is_first_invisible(name: Str, char: Char) -> Bool {
-  chars = name.char_list()
+// Whether the text has this character, and it's the first that's listed.
+pub spec fn is_first_invisible(text: Str, char: Char) -> Bool {
+  chars = text.char_list()
   is_listed(Int(char)) and any index in 0..chars.size {
     chars[index] == char and every earlier in 0..index { not is_listed(Int(chars[earlier])) }
   }

@@ -94,13 +94,13 @@ internal spec fn Field.has_problem(self, problem: Problem, frame_size: Size) -> 
     :outside_frame => @offset < 0 or @offset + @width > 8 * frame_size
     :too_few_coefficients => @coefficients.size < 2
     :bad_denominator => not @denominator.is_power_of_two()
-    :overflow(raw) => @first_overflows_at(raw)
+    :overflow(number) => @first_overflows_at(number)
   }
 }
 
-spec fn Field.first_overflows_at(self, raw: Int) -> Bool {
-  @can_stand_for(raw) and not is_safe_at(@coefficients, raw) and every lower: Int {
-    if lower < raw and @can_stand_for(lower) { is_safe_at(@coefficients, lower) }
+spec fn Field.first_overflows_at(self, number: Int) -> Bool {
+  @can_stand_for(number) and not is_safe_at(@coefficients, number) and every lower: Int {
+    if lower < number and @can_stand_for(lower) { is_safe_at(@coefficients, lower) }
   }
 }
 

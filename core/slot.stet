@@ -44,8 +44,8 @@ pub fn Slot.new(order: Order, offset: Int, width: Width, sign: Sign, frame_size:
 
 pub fn Slot.offset(self) -> Int { 8 * @window + @skip }
 
-// The lowest raw value, apart from `negative_zero`.
-pub fn Slot.min_raw(self) -> Int {
+// The lowest plain number that the bits can stand for.
+pub fn Slot.min_number(self) -> Int {
   claim result == match @sign {
     :unsigned => 0
     :twos_complement => -(1 << (@width - 1))
@@ -55,11 +55,11 @@ pub fn Slot.min_raw(self) -> Int {
   match @sign {
     :unsigned => 0
     :twos_complement => Int.min_value() >> (64 - @width)
-    :sign_magnitude => -@max_raw()
+    :sign_magnitude => -@max_number()
   }
 }
 
-pub fn Slot.max_raw(self) -> Int {
+pub fn Slot.max_number(self) -> Int {
   claim result == (1 << (if @sign == :unsigned { @width } else { @width - 1 })) - 1
 
   Int.max_value() >> (if @sign == :unsigned { 63 - @width } else { 64 - @width })
@@ -68,7 +68,7 @@ pub fn Slot.max_raw(self) -> Int {
 pub fn Slot.can_hold(self, raw: Int) -> Bool {
   claim result == is_in_range(raw, @width, @sign)
 
-  @min_raw() <= raw <= @max_raw() or (@sign == :sign_magnitude and raw == negative_zero)
+  @min_number() <= raw <= @max_number() or (@sign == :sign_magnitude and raw == negative_zero)
 }
 
 // Whether `width` bits can have this raw value.

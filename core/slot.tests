@@ -34,7 +34,7 @@ test "a sign and a magnitude, worked by hand" {
 test "a sign and a magnitude reach as far below zero as above it" {
   (width, highest) = each((1, 0), (2, 1), (8, 127), (64, Int.max_value()))
   slot = Slot(:big, 0, width, :sign_magnitude, 8)
-  expect slot.min_raw() == -highest and slot.max_raw() == highest
+  expect slot.min_number() == -highest and slot.max_number() == highest
 }
 
 test "the ranges of the narrowest and widest fields" {
@@ -47,7 +47,7 @@ test "the ranges of the narrowest and widest fields" {
     (64, :twos_complement),
   ]
     .map(((width, sign)) => Slot(:big, 0, width, sign, 8))
-    .map(slot => (slot.min_raw(), slot.max_raw()))
+    .map(slot => (slot.min_number(), slot.max_number()))
 
   expect range == [
     (0, 1),

@@ -87,7 +87,7 @@ test "a list may have any coefficients over a denominator" {
 
 // ## Overflow
 
-test "every raw value that the width permits has to be safe" {
+test "every plain number that the width permits has to be safe" {
   cube = Field { ..level, order: each(Order.all), coefficients: [0, 0, 0, 1] }
   expect problem_with(Field { ..cube, width: 21 }) is none
   expect problem_with(Field { ..cube, width: 22 }) == :overflow(1 << 21)

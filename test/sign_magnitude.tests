@@ -62,14 +62,14 @@ test "a sign-magnitude field of 64 bits overflows only for a number that it can 
   expect first_value("{above} sign-magnitude 0 -1", [0xff; 8]) == 9223372036854775807
   expect first_value("{above} sign-magnitude -1 1", [0xff; 8]) == Int.min_value()
 
-  (ending, raw) = each(
+  (ending, number) = each(
     ("signed 0 -1", Int.min_value()),
     ("sign-magnitude -2 1", -Int.max_value()),
     ("sign-magnitude 1 1", Int.max_value()),
   )
 
   expect error_in("{above} {ending}")
-    == "field w: calibrating the raw value {raw} would overflow 64 bits"
+    == "field w: calibrating the raw value {number} would overflow 64 bits"
 }
 
 // ## Unpacking and packing

@@ -53,7 +53,7 @@ test "a frame of the wrong size is refused, and the record is kept" {
   expect record.raw == [2048, 0, 0] and record.values == [3300, 0, 1]
 }
 
-test "fields may overlap, and come in any order" {
+test "fields may overlap, and be listed in any sequence" {
   layout = Layout(1, [Field { name: "last_flag", offset: 7, width: 1 }, level])
   var record = layout.new_record()
   layout.unpack([0x81], edit record)
