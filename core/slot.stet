@@ -143,11 +143,14 @@ pub inline fn Slot.read(self, frame: [u8]) -> Reading {
     :little => @load_little(frame)
   }
 
+  // A sign and a magnitude are first taken as two's complement, which is negative just when the
+  // sign bit is set, and fits an Int even at 64 bits. One `top_bits` above this `if` would be
+  // slower.
   if @sign == :sign_magnitude {
-    return from_sign_magnitude(top_bits(word, @width, true), @width)
+    return from_sign_magnitude(top_bits(word, @width, :twos_complement), @width)
   }
 
-  raw = top_bits(word, @width, @sign == :twos_complement)
+  raw = top_bits(word, @width, @sign)
   Reading { raw, number: raw }
 }
 
@@ -226,16 +229,18 @@ inline fn join(first: u64, second: u64, skip: Skip) -> u64 {
   (first <<% skip) | (second >> (64 - skip))
 }
 
-inline fn top_bits(word: u64, width: Width, is_signed: Bool) -> Int {
-  require is_signed or width < 64
-  claim is_in_range(result, width, if is_signed { :twos_complement } else { :unsigned })
+// Returns the word's top `width` bits as a number, which is in two's complement unless it's
+// unsigned.
+inline fn top_bits(word: u64, width: Width, sign: Sign) -> Int {
+  require sign != :unsigned or width < 64
+  claim is_in_range(result, width, if sign == :unsigned { :unsigned } else { :twos_complement })
   claim every i in 0..64 {
     if i < width {
       has_bit(u64.wrap(result), width - 1 - i) == has_bit(word, 63 - i)
     }
   }
 
-  if is_signed { Int.wrap(word) >> (64 - width) } else { Int(word >> (64 - width)) }
+  if sign == :unsigned { Int(word >> (64 - width)) } else { Int.wrap(word) >> (64 - width) }
 }
 
 // `pattern` is the field's bits, read as two's complement.
@@ -273,8 +278,8 @@ pub proof fn bits_decide_raw(a: Int, b: Int, width: Width, sign: Sign) {
   claim a == b
 
   low_bits_agree(u64.wrap(sent_a), u64.wrap(sent_b), width)
-  prove sent_a == top_bits(u64.wrap(sent_a) <<% (64 - width), width, sign != :unsigned)
-  prove sent_b == top_bits(u64.wrap(sent_b) <<% (64 - width), width, sign != :unsigned)
+  prove sent_a == top_bits(u64.wrap(sent_a) <<% (64 - width), width, sign)
+  prove sent_b == top_bits(u64.wrap(sent_b) <<% (64 - width), width, sign)
 }
 
 proof fn low_bits_agree(a: u64, b: u64, count: Width) {
