@@ -247,7 +247,9 @@ spec fn with_content(lines: [Str]) -> [Str] { lines.filter(line => has_content(l
 
 spec fn has_content(line: Str) -> Bool { not without_comment(line).is_blank() }
 
-spec fn without_comment(line: Str) -> Str { line.cut('#').0 }
+// Only claims use this, so that they share no slip with `parse`. It isn't a spec function because
+// the text from one has no limit on its size, which makes the proofs slow and unsteady.
+fn without_comment(line: Str) -> Str { line.cut('#').0 }
 
 spec fn describes_frame(line: Str, frame_size: Size) -> Bool {
   words = line.words().list()
